@@ -1,0 +1,19 @@
+// Small warrens for the tests of every module.
+import ./warren { Action, Rabbits, Setup, Tunnel, Warren }
+
+// A corridor of chambers with these numbers of grown rabbits, each joined to the next.
+pub fn corridor(grown: [Size], dusk: Size = 12) -> Setup {
+  Setup {
+    residents: grown.map(count => Rabbits { grown: count }),
+    tunnels: List.filled_by(grown.size - 1, at => Tunnel { from: at, to: at + 1 }),
+    dusk,
+  }
+}
+
+pub fn after(setup: Setup, actions: [Action]) -> Warren {
+  var warren = Warren.new(setup)
+  for action in actions { _ = warren.act(action) }
+  warren
+}
+
+pub fn waits(turns: Size) -> List<Action> { List.filled(turns, Action.wait) }

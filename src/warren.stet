@@ -1,0 +1,119 @@
+// The rules of the game: the warren, the census form, the bell and the audit. Chambers are known by
+// their positions in a list. Nothing here is random, so a copy of a warren predicts the original.
+
+pub const turns_per_bell = 4
+
+pub data Rabbits { grown: Size = 0, kits: Size = 0 }
+
+pub fn Rabbits.count(self) -> Int { @grown + @kits }
+
+// `written` is the chamber's figure on the form, which is blank until the first visit.
+pub data Chamber { rabbits: Rabbits, written: Int? = none }
+
+pub data Tunnel { from: Size, to: Size }
+
+// A warren before the census taker arrives. The way in is the first chamber.
+pub data Setup {
+  residents: List<Rabbits>,
+  tunnels: List<Tunnel>,
+  dusk: Size,  // the number of turns before the audit
+}
+
+pub type Action = walk(Size) | wait
+
+pub type Refusal = after_dusk | no_tunnel(Size)
+
+pub type Warren {
+  pub readonly chambers: List<Chamber>,
+  pub readonly tunnels: List<Tunnel>,
+  pub readonly dusk: Size,
+  pub readonly here: Size = 0,
+  pub readonly turn: Size = 0,
+}
+  claim every method { keeps_ink(old @chambers, @chambers) }
+  claim every method { @total() >= old @total() }
+
+spec fn keeps_ink(before: [Chamber], after: [Chamber]) -> Bool {
+  before.size == after.size and every at in 0..before.size {
+    before[at].written is none or after[at].written == before[at].written
+  }
+}
+
+spec fn Warren.total(self) -> Int { population(@chambers) }
+
+spec fn population(chambers: [Chamber]) -> Int {
+  chambers.sum(chamber => chamber.rabbits.grown + chamber.rabbits.kits)
+}
+
+pub fn Warren.new(setup: Setup) -> Warren {
+  require setup.residents.size > 0
+
+  var chambers = setup.residents.map(rabbits => Chamber { rabbits })
+  chambers[0].written = chambers[0].rabbits.count()
+  Warren { chambers, tunnels: setup.tunnels, dusk: setup.dusk }
+}
+
+pub fn Warren.turns_left(self) -> Int { @dusk - @turn }
+
+pub fn Warren.is_dusk(self) -> Bool { @turn >= @dusk }
+
+// Returns none once the last bell has rung. No bell rings at dusk itself.
+pub fn Warren.turns_to_bell(self) -> Int? {
+  turns = turns_per_bell - @turn % turns_per_bell
+  if turns < @turns_left() { turns } else { none }
+}
+
+fn Tunnel.joins(self, a: Size, b: Size) -> Bool {
+  (@from == a and @to == b) or (@from == b and @to == a)
+}
+
+// The number of kits that each chamber would get if the bell rang now.
+pub fn Warren.litters(self) -> List<Size> { @chambers.map(chamber => chamber.rabbits.grown / 2) }
+
+// Takes one turn. Returns each chamber's new kits if the bell rang at the end of it.
+pub fn Warren.act(edit self, action: Action) -> List<Size>? {
+  claim if fails { identical(self, old self) } else { @turn == old @turn + 1 }
+
+  if @is_dusk() { fail Refusal.after_dusk }
+  match action {
+    :walk(to) => @walk(to)
+    :wait => {}
+  }
+
+  @pass_turn()
+}
+
+pub fn Warren.wait_for_dusk(edit self) {
+  while not @is_dusk() { _ = @pass_turn() }
+}
+
+fn Warren.tunnel_to(self, chamber: Size) -> Size {
+  @tunnels.find_where(tunnel => tunnel.joins(@here, chamber)) else fail Refusal.no_tunnel(chamber)
+}
+
+fn Warren.walk(edit self, to: Size) {
+  _ = @tunnel_to(to)
+  @here = to
+  edit chamber = @chambers[to]
+  if chamber.written is none { chamber.written = chamber.rabbits.count() }
+}
+
+fn Warren.pass_turn(edit self) -> List<Size>? {
+  is_bell_due = @turns_to_bell() == 1
+  @turn += 1
+  if is_bell_due { @ring_bell() } else { none }
+}
+
+// Kits that grow up at this bell are too late to court at it.
+fn Warren.ring_bell(edit self) -> List<Size> {
+  litters = @litters()
+  for at, kits in litters {
+    @chambers[at].rabbits = Rabbits { grown: @chambers[at].rabbits.count(), kits }
+  }
+
+  litters
+}
+
+pub fn Warren.passes_audit(self) -> Bool {
+  @chambers.all(chamber => chamber.written == chamber.rabbits.count())
+}
