@@ -7,6 +7,7 @@ pub fn corridor(grown: [Size], dusk: Size = 12) -> Setup {
     residents: grown.map(count => Rabbits { grown: count }),
     tunnels: List.filled_by(grown.size - 1, at => Tunnel { from: at, to: at + 1 }),
     dusk,
+    carrots: 5,
   }
 }
 

@@ -2,34 +2,68 @@
 // their positions in a list. Nothing here is random, so a copy of a warren predicts the original.
 
 pub const turns_per_bell = 4
+pub const hat_capacity = 3
 
 pub data Rabbits { grown: Size = 0, kits: Size = 0 }
 
 pub fn Rabbits.count(self) -> Int { @grown + @kits }
 
+// Chooses `count` of these rabbits, grown ones first. If there are too few, the rest are asked for
+// anyway, so that the move is refused.
+pub fn Rabbits.eldest(self, count: Size) -> Rabbits {
+  grown = min(count, @grown)
+  Rabbits { grown, kits: count - grown }
+}
+
+// Every tool moves rabbits through here.
+fn transfer(edit source: Rabbits, edit target: Rabbits, party: Rabbits) {
+  if party.count() == 0 { fail Refusal.nobody_to_move }
+  if party.grown > source.grown or party.kits > source.kits { fail Refusal.too_few_rabbits(source) }
+  source = Rabbits { grown: source.grown - party.grown, kits: source.kits - party.kits }
+  target = Rabbits { grown: target.grown + party.grown, kits: target.kits + party.kits }
+}
+
 // `written` is the chamber's figure on the form, which is blank until the first visit.
 pub data Chamber { rabbits: Rabbits, written: Int? = none }
 
-pub data Tunnel { from: Size, to: Size }
+pub data Tunnel { from: Size, to: Size } where from != to
 
 // A warren before the census taker arrives. The way in is the first chamber.
 pub data Setup {
   residents: List<Rabbits>,
   tunnels: List<Tunnel>,
   dusk: Size,  // the number of turns before the audit
+  carrots: Size = 0,
+  checks_hat: Bool = false,  // whether the Auditor looks under it
 }
 
-pub type Action = walk(Size) | wait
+pub type Action =
+  | walk(Size)
+  | wait
+  | pick_up(Rabbits)
+  | put_down(Rabbits)
+  | lure_to(Size, Rabbits)
+  | lure_from(Size, Rabbits)
 
-pub type Refusal = after_dusk | no_tunnel(Size)
+pub type Refusal =
+  | after_dusk
+  | no_tunnel(Size)
+  | nobody_to_move
+  | too_few_rabbits(available: Rabbits)
+  | hat_full
+  | too_few_carrots
 
 pub type Warren {
   pub readonly chambers: List<Chamber>,
   pub readonly tunnels: List<Tunnel>,
   pub readonly dusk: Size,
+  pub readonly checks_hat: Bool,
+  pub readonly carrots: Size,
+  pub readonly hat: Rabbits = Rabbits {},
   pub readonly here: Size = 0,
   pub readonly turn: Size = 0,
 }
+  claim @hat.grown + @hat.kits <= 3
   claim every method { keeps_ink(old @chambers, @chambers) }
   claim every method { @total() >= old @total() }
 
@@ -39,7 +73,7 @@ spec fn keeps_ink(before: [Chamber], after: [Chamber]) -> Bool {
   }
 }
 
-spec fn Warren.total(self) -> Int { population(@chambers) }
+spec fn Warren.total(self) -> Int { population(@chambers) + @hat.grown + @hat.kits }
 
 spec fn population(chambers: [Chamber]) -> Int {
   chambers.sum(chamber => chamber.rabbits.grown + chamber.rabbits.kits)
@@ -50,7 +84,13 @@ pub fn Warren.new(setup: Setup) -> Warren {
 
   var chambers = setup.residents.map(rabbits => Chamber { rabbits })
   chambers[0].written = chambers[0].rabbits.count()
-  Warren { chambers, tunnels: setup.tunnels, dusk: setup.dusk }
+  Warren {
+    chambers,
+    tunnels: setup.tunnels,
+    dusk: setup.dusk,
+    checks_hat: setup.checks_hat,
+    carrots: setup.carrots,
+  }
 }
 
 pub fn Warren.turns_left(self) -> Int { @dusk - @turn }
@@ -78,6 +118,10 @@ pub fn Warren.act(edit self, action: Action) -> List<Size>? {
   match action {
     :walk(to) => @walk(to)
     :wait => {}
+    :pick_up(party) => @pick_up(party)
+    :put_down(party) => transfer(edit @hat, edit @chambers[@here].rabbits, party)
+    :lure_to(chamber, party) => @lure(@here, chamber, party)
+    :lure_from(chamber, party) => @lure(chamber, @here, party)
   }
 
   @pass_turn()
@@ -98,6 +142,27 @@ fn Warren.walk(edit self, to: Size) {
   if chamber.written is none { chamber.written = chamber.rabbits.count() }
 }
 
+fn Warren.pick_up(edit self, party: Rabbits) {
+  if @hat.count() + party.count() > hat_capacity { fail Refusal.hat_full }
+  transfer(edit @chambers[@here].rabbits, edit @hat, party)
+}
+
+// Each rabbit eats one carrot. One end of the trail is the census taker's chamber.
+fn Warren.lure(edit self, from: Size, to: Size, party: Rabbits) {
+  _ = @tunnel_to(if from == @here { to } else { from })
+  if party.count() > @carrots { fail Refusal.too_few_carrots }
+  @move_rabbits(from, to, party)
+  @carrots -= party.count()
+}
+
+fn Warren.move_rabbits(edit self, from: Size, to: Size, party: Rabbits) {
+  require from != to
+
+  @chambers.edit_two(from, to, (edit source, edit target) => {
+    transfer(edit source.rabbits, edit target.rabbits, party)
+  })
+}
+
 fn Warren.pass_turn(edit self) -> List<Size>? {
   is_bell_due = @turns_to_bell() == 1
   @turn += 1
@@ -111,9 +176,11 @@ fn Warren.ring_bell(edit self) -> List<Size> {
     @chambers[at].rabbits = Rabbits { grown: @chambers[at].rabbits.count(), kits }
   }
 
+  @hat = Rabbits { grown: @hat.count() }
   litters
 }
 
 pub fn Warren.passes_audit(self) -> Bool {
-  @chambers.all(chamber => chamber.written == chamber.rabbits.count())
+  is_hat_excused = not @checks_hat or @hat.count() == 0
+  is_hat_excused and @chambers.all(chamber => chamber.written == chamber.rabbits.count())
 }

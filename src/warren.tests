@@ -43,3 +43,44 @@ test "the audit wants every figure written and true" {
   growing.wait_for_dusk()
   expect growing.turn == 12 and not growing.passes_audit()
 }
+
+const one = Rabbits { grown: 1 }
+const two = Rabbits { grown: 2 }
+
+test "rabbits under the hat aren't counted, and can be put down elsewhere" {
+  warren = after(corridor([3, 1]), [:pick_up(two), :walk(1), :put_down(one)])
+  expect warren.figures() == [3, 1] and warren.counts() == [1, 2] and warren.hat == one
+}
+
+test "the hat holds three, and gives back only what's in it" {
+  var warren = after(corridor([5]), [:pick_up(two)])
+  expect warren.act(:pick_up(two)) fails :hat_full
+  expect warren.act(:put_down(Rabbits { kits: 1 })) fails :too_few_rabbits(_)
+  expect warren.act(:pick_up(Rabbits {})) fails :nobody_to_move
+  _ = warren.act(:pick_up(one))
+  expect warren.hat.count() == 3
+}
+
+test "under the hat, kits grow up and nobody breeds" {
+  warren = after(corridor([2]), waits(4) + [:pick_up(Rabbits { grown: 2, kits: 1 })] + waits(3))
+  expect warren.hat == Rabbits { grown: 3 } and warren.counts() == [0]
+}
+
+test "a rabbit that's lured ahead of you is counted twice" {
+  warren = after(corridor([3, 1]), [:lure_to(1, two), :walk(1), :lure_from(0, one)])
+  expect warren.figures() == [3, 3] and warren.counts() == [0, 4] and warren.carrots == 2
+}
+
+test "a trail needs a tunnel, rabbits and a carrot for each" {
+  var warren = after(corridor([9, 1, 1]), [])
+  expect warren.act(:lure_to(2, one)) fails :no_tunnel(2)
+  expect warren.act(:lure_from(0, one)) fails :no_tunnel(0)
+  expect warren.act(:lure_from(1, two)) fails :too_few_rabbits(_)
+  expect warren.act(:lure_to(1, Rabbits { grown: 6 })) fails :too_few_carrots
+}
+
+test "a spare rabbit in the hat passes unless the Auditor looks" {
+  checks_hat = each(false, true)
+  warren = after(Setup { ..corridor([2], 8), checks_hat }, waits(4) + [:pick_up(one)])
+  expect warren.passes_audit() == not checks_hat
+}
