@@ -11,6 +11,11 @@ pub fn corridor(grown: [Size], dusk: Size = 12) -> Setup {
   }
 }
 
+// Two chambers, with sweethearts whose kits are born in the second.
+pub fn courtship(first: Size, second: Size) -> Setup {
+  Setup { ..corridor([first, second]), tunnels: [Tunnel { from: 0, to: 1, passage: :sweethearts }] }
+}
+
 pub fn after(setup: Setup, actions: [Action]) -> Warren {
   var warren = Warren.new(setup)
   for action in actions { _ = warren.act(action) }

@@ -23,17 +23,25 @@ fn transfer(edit source: Rabbits, edit target: Rabbits, party: Rabbits) {
   target = Rabbits { grown: target.grown + party.grown, kits: target.kits + party.kits }
 }
 
-// `written` is the chamber's figure on the form, which is blank until the first visit.
-pub data Chamber { rabbits: Rabbits, written: Int? = none }
+// Aunts aren't part of the population, and never move.
+pub type Aunt = absent | asleep | awake
 
-pub data Tunnel { from: Size, to: Size } where from != to
+// `written` is the chamber's figure on the form, which is blank until the first visit.
+pub data Chamber { rabbits: Rabbits, aunt: Aunt = :absent, written: Int? = none }
+
+pub type Passage = plain | sweethearts | collapsed
+
+// A tunnel can be walked both ways. Its direction only says where its sweethearts' kits are born.
+pub data Tunnel { from: Size, to: Size, passage: Passage = :plain } where from != to
 
 // A warren before the census taker arrives. The way in is the first chamber.
 pub data Setup {
   residents: List<Rabbits>,
   tunnels: List<Tunnel>,
-  dusk: Size,  // the number of turns before the audit
+  dusk: Size,              // the number of turns before the audit
+  aunts: List<Size> = [],  // the chambers that have one
   carrots: Size = 0,
+  has_gong: Bool = false,
   checks_hat: Bool = false,  // whether the Auditor looks under it
 }
 
@@ -44,6 +52,10 @@ pub type Action =
   | put_down(Rabbits)
   | lure_to(Size, Rabbits)
   | lure_from(Size, Rabbits)
+  | wake
+  | hush
+  | collapse(Size)
+  | gong
 
 pub type Refusal =
   | after_dusk
@@ -52,12 +64,18 @@ pub type Refusal =
   | too_few_rabbits(available: Rabbits)
   | hat_full
   | too_few_carrots
+  | tunnel_collapsed(Size)
+  | no_aunt
+  | aunt_already_awake
+  | aunt_already_asleep
+  | no_gong
 
 pub type Warren {
   pub readonly chambers: List<Chamber>,
   pub readonly tunnels: List<Tunnel>,
   pub readonly dusk: Size,
   pub readonly checks_hat: Bool,
+  pub readonly has_gong: Bool,
   pub readonly carrots: Size,
   pub readonly hat: Rabbits = Rabbits {},
   pub readonly here: Size = 0,
@@ -83,12 +101,14 @@ pub fn Warren.new(setup: Setup) -> Warren {
   require setup.residents.size > 0
 
   var chambers = setup.residents.map(rabbits => Chamber { rabbits })
+  for at in setup.aunts { chambers[at].aunt = :asleep }
   chambers[0].written = chambers[0].rabbits.count()
   Warren {
     chambers,
     tunnels: setup.tunnels,
     dusk: setup.dusk,
     checks_hat: setup.checks_hat,
+    has_gong: setup.has_gong,
     carrots: setup.carrots,
   }
 }
@@ -103,12 +123,39 @@ pub fn Warren.turns_to_bell(self) -> Int? {
   if turns < @turns_left() { turns } else { none }
 }
 
-fn Tunnel.joins(self, a: Size, b: Size) -> Bool {
+pub fn Tunnel.joins(self, a: Size, b: Size) -> Bool {
   (@from == a and @to == b) or (@from == b and @to == a)
 }
 
+fn Warren.is_open(self, a: Size, b: Size) -> Bool {
+  @tunnels.any(tunnel => tunnel.joins(a, b) and tunnel.passage != :collapsed)
+}
+
+// The chambers that an open tunnel joins to this one.
+pub fn Warren.neighbors(self, chamber: Size) -> List<Size> {
+  var neighbors = List<Size>()
+  for at in 0..@chambers.size {
+    if @is_open(chamber, at) { neighbors.push(at) }
+  }
+
+  neighbors
+}
+
 // The number of kits that each chamber would get if the bell rang now.
-pub fn Warren.litters(self) -> List<Size> { @chambers.map(chamber => chamber.rabbits.grown / 2) }
+pub fn Warren.litters(self) -> List<Size> { List.filled_by(@chambers.size, at => @litter(at)) }
+
+pub fn Warren.litter(self, at: Size) -> Size {
+  chamber = @chambers[at]
+  pairs = if chamber.aunt == :awake { 0 } else { chamber.rabbits.grown / 2 }
+  pairs + @tunnels.count(tunnel => tunnel.to == at and @is_courting(tunnel))
+}
+
+// Sweethearts meet in the tunnel, where no aunt can see them.
+fn Warren.is_courting(self, tunnel: Tunnel) -> Bool {
+  tunnel.passage == :sweethearts
+    and @chambers[tunnel.from].rabbits.grown > 0
+    and @chambers[tunnel.to].rabbits.grown > 0
+}
 
 // Takes one turn. Returns each chamber's new kits if the bell rang at the end of it.
 pub fn Warren.act(edit self, action: Action) -> List<Size>? {
@@ -122,6 +169,10 @@ pub fn Warren.act(edit self, action: Action) -> List<Size>? {
     :put_down(party) => transfer(edit @hat, edit @chambers[@here].rabbits, party)
     :lure_to(chamber, party) => @lure(@here, chamber, party)
     :lure_from(chamber, party) => @lure(chamber, @here, party)
+    :wake => @wake_aunt()
+    :hush => @hush_aunt()
+    :collapse(toward) => @collapse(toward)
+    :gong => @sound_gong()
   }
 
   @pass_turn()
@@ -132,7 +183,10 @@ pub fn Warren.wait_for_dusk(edit self) {
 }
 
 fn Warren.tunnel_to(self, chamber: Size) -> Size {
-  @tunnels.find_where(tunnel => tunnel.joins(@here, chamber)) else fail Refusal.no_tunnel(chamber)
+  found = @tunnels.find_where(tunnel => tunnel.joins(@here, chamber))
+  at = found else fail Refusal.no_tunnel(chamber)
+  if @tunnels[at].passage == :collapsed { fail Refusal.tunnel_collapsed(chamber) }
+  at
 }
 
 fn Warren.walk(edit self, to: Size) {
@@ -161,6 +215,40 @@ fn Warren.move_rabbits(edit self, from: Size, to: Size, party: Rabbits) {
   @chambers.edit_two(from, to, (edit source, edit target) => {
     transfer(edit source.rabbits, edit target.rabbits, party)
   })
+}
+
+fn Warren.wake_aunt(edit self) {
+  match @chambers[@here].aunt {
+    :absent => fail Refusal.no_aunt
+    :awake => fail Refusal.aunt_already_awake
+    :asleep => @chambers[@here].aunt = :awake
+  }
+}
+
+fn Warren.hush_aunt(edit self) {
+  match @chambers[@here].aunt {
+    :absent => fail Refusal.no_aunt
+    :asleep => fail Refusal.aunt_already_asleep
+    :awake => @chambers[@here].aunt = :asleep
+  }
+}
+
+fn Warren.collapse(edit self, toward: Size) {
+  at = @tunnel_to(toward)
+  @tunnels[at].passage = :collapsed
+}
+
+// Whether this chamber would send a rabbit if the gong sounded.
+pub fn Warren.answers_gong(self, at: Size) -> Bool {
+  @is_open(@here, at) and @chambers[at].rabbits.count() > 0
+}
+
+fn Warren.sound_gong(edit self) {
+  if not @has_gong { fail Refusal.no_gong }
+  if not any at in 0..@chambers.size { @answers_gong(at) } { fail Refusal.nobody_to_move }
+  for at in 0..@chambers.size {
+    if @answers_gong(at) { @move_rabbits(at, @here, @chambers[at].rabbits.eldest(1)) }
+  }
 }
 
 fn Warren.pass_turn(edit self) -> List<Size>? {

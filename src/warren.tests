@@ -1,4 +1,4 @@
-import ./samples { after, corridor, waits }
+import ./samples { after, corridor, courtship, waits }
 
 fn Warren.figures(self) -> List<Int?> { @chambers.map(chamber => chamber.written) }
 
@@ -83,4 +83,45 @@ test "a spare rabbit in the hat passes unless the Auditor looks" {
   checks_hat = each(false, true)
   warren = after(Setup { ..corridor([2], 8), checks_hat }, waits(4) + [:pick_up(one)])
   expect warren.passes_audit() == not checks_hat
+}
+
+test "an aunt halts her chamber's courting only while she's awake" {
+  setup = Setup { ..corridor([4, 2]), aunts: [0] }
+  expect after(setup, waits(4)).counts() == [6, 3]
+  expect after(setup, [:wake] + waits(3)).counts() == [4, 3]
+  expect after(setup, [:wake] + waits(3) + [:hush] + waits(3)).counts() == [6, 4]
+}
+
+test "waking and hushing need an aunt in the other state" {
+  var warren = after(Setup { ..corridor([1, 1]), aunts: [0] }, [])
+  expect warren.act(:hush) fails :aunt_already_asleep
+  _ = warren.act(:wake)
+  expect warren.act(:wake) fails :aunt_already_awake
+  _ = warren.act(:walk(1))
+  expect warren.act(each(Action.wake, Action.hush)) fails :no_aunt
+}
+
+test "sweethearts need a grown rabbit at each end, and ignore aunts" {
+  expect after(courtship(1, 1), waits(4)).counts() == [1, 2]
+  expect after(courtship(1, 2), waits(4)).counts() == [1, 4]
+  expect after(courtship(0, 1), waits(4)).counts() == [0, 1]
+  expect after(courtship(1, 0), waits(4)).counts() == [1, 0]
+  chaperoned = Setup { ..courtship(2, 2), aunts: [0, 1] }
+  expect after(chaperoned, [:wake, :walk(1), :wake, :wait]).counts() == [2, 3]
+}
+
+test "a collapsed tunnel parts sweethearts, and lets nobody through" {
+  var warren = after(courtship(1, 1), [:collapse(1)] + waits(3))
+  expect warren.counts() == [1, 1]
+  action = each(Action.walk(1), Action.lure_to(1, one), Action.collapse(1))
+  expect warren.act(action) fails :tunnel_collapsed(1)
+}
+
+test "the gong draws one rabbit through each open tunnel" {
+  setup = Setup { ..corridor([3, 0, 1, 1]), has_gong: true }
+  expect after(setup, [:walk(1), :gong]).counts() == [2, 2, 0, 1]
+  expect after(setup, [:walk(1), :gong, :gong]).counts() == [1, 3, 0, 1]
+  expect after(setup, [:walk(1), :collapse(0), :gong]).counts() == [3, 1, 0, 1]
+  expect after(setup, [:gong]) fails :nobody_to_move
+  expect after(corridor([1, 1]), [:gong]) fails :no_gong
 }
