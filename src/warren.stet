@@ -91,14 +91,40 @@ spec fn keeps_ink(before: [Chamber], after: [Chamber]) -> Bool {
   }
 }
 
+pub spec fn is_true(chamber: Chamber) -> Bool {
+  chamber.written is some(figure) and figure == chamber.rabbits.grown + chamber.rabbits.kits
+}
+
 spec fn Warren.total(self) -> Int { population(@chambers) + @hat.grown + @hat.kits }
 
 spec fn population(chambers: [Chamber]) -> Int {
   chambers.sum(chamber => chamber.rabbits.grown + chamber.rabbits.kits)
 }
 
+// The breeding rule as the player is told it.
+spec fn kits_due(chambers: [Chamber], tunnels: [Tunnel], at: Int) -> Int {
+  from_pairs = if chambers[at].aunt is :awake { 0 } else { chambers[at].rabbits.grown / 2 }
+  from_pairs + tunnels.count(tunnel => {
+    tunnel.to == at
+      and tunnel.passage is :sweethearts
+      and has_grown(chambers, tunnel.from)
+      and has_grown(chambers, tunnel.to)
+  })
+}
+
+spec fn has_grown(chambers: [Chamber], at: Int) -> Bool {
+  chambers.get(at) is some(chamber) and chamber.rabbits.grown >= 1
+}
+
 pub fn Warren.new(setup: Setup) -> Warren {
   require setup.residents.size > 0
+
+  // Only the chamber that you start in has a figure, and it's true.
+  claim result.here == 0 and result.chambers.size == setup.residents.size
+  claim every at, chamber in result.chambers {
+    chamber.rabbits == setup.residents[at]
+      and if at == 0 { is_true(chamber) } else { chamber.written is none }
+  }
 
   var chambers = setup.residents.map(rabbits => Chamber { rabbits })
   for at in setup.aunts { chambers[at].aunt = :asleep }
@@ -145,6 +171,8 @@ pub fn Warren.neighbors(self, chamber: Size) -> List<Size> {
 pub fn Warren.litters(self) -> List<Size> { List.filled_by(@chambers.size, at => @litter(at)) }
 
 pub fn Warren.litter(self, at: Size) -> Size {
+  claim result == kits_due(@chambers, @tunnels, at)
+
   chamber = @chambers[at]
   pairs = if chamber.aunt == :awake { 0 } else { chamber.rabbits.grown / 2 }
   pairs + @tunnels.count(tunnel => tunnel.to == at and @is_courting(tunnel))
@@ -160,6 +188,22 @@ fn Warren.is_courting(self, tunnel: Tunnel) -> Bool {
 // Takes one turn. Returns each chamber's new kits if the bell rang at the end of it.
 pub fn Warren.act(edit self, action: Action) -> List<Size>? {
   claim if fails { identical(self, old self) } else { @turn == old @turn + 1 }
+
+  // Walking in fills a blank with the number of rabbits that were there, and nothing else does.
+  claim every at, chamber in old @chambers {
+    if succeeds and action == :walk(at) and chamber.written is none {
+      @chambers[at].written is some(figure)
+        and figure == chamber.rabbits.grown + chamber.rabbits.kits
+    } else {
+      @chambers[at].written == chamber.written
+    }
+  }
+
+  // The bell rings every fourth turn before dusk, and its kits are the only change in the total.
+  claim if succeeds { (result is not none) == (@turn % 4 == 0 and @turn < @dusk) }
+  claim if succeeds {
+    @total() == old @total() + (if result is some(litters) { litters.sum() } else { 0 })
+  }
 
   if @is_dusk() { fail Refusal.after_dusk }
   match action {
@@ -259,6 +303,13 @@ fn Warren.pass_turn(edit self) -> List<Size>? {
 
 // Kits that grow up at this bell are too late to court at it.
 fn Warren.ring_bell(edit self) -> List<Size> {
+  claim result.size == @chambers.size and @total() == old @total() + result.sum()
+  claim every at, chamber in old @chambers {
+    result[at] == kits_due(old @chambers, @tunnels, at)
+      and @chambers[at].rabbits.kits == result[at]
+      and @chambers[at].rabbits.grown == chamber.rabbits.grown + chamber.rabbits.kits
+  }
+
   litters = @litters()
   for at, kits in litters {
     @chambers[at].rabbits = Rabbits { grown: @chambers[at].rabbits.count(), kits }
@@ -269,6 +320,10 @@ fn Warren.ring_bell(edit self) -> List<Size> {
 }
 
 pub fn Warren.passes_audit(self) -> Bool {
+  claim result
+    == ((every chamber in @chambers { is_true(chamber) })
+      and (not @checks_hat or (@hat.grown == 0 and @hat.kits == 0)))
+
   is_hat_excused = not @checks_hat or @hat.count() == 0
   is_hat_excused and @chambers.all(chamber => chamber.written == chamber.rabbits.count())
 }
