@@ -327,3 +327,37 @@ pub fn Warren.passes_audit(self) -> Bool {
   is_hat_excused = not @checks_hat or @hat.count() == 0
   is_hat_excused and @chambers.all(chamber => chamber.written == chamber.rabbits.count())
 }
+
+// The number of chambers that have no figure yet.
+pub fn Warren.blanks(self) -> Int { @chambers.count(chamber => chamber.written is none) }
+
+pub type LostCause = too_many_rabbits | too_little_time | sealed_off
+
+// Says why the audit can no longer be passed, if that's plain. A game can also be lost subtly.
+pub fn Warren.lost_cause(self) -> LostCause? {
+  blanks = @blanks()
+  if blanks > @turns_left() { return :too_little_time }
+  if blanks > 0 {
+    return if @has_sealed_blank() { :sealed_off } else { none }
+  }
+
+  excused = if @checks_hat { 0 } else { hat_capacity }
+  if @rabbit_total() > @written_total() + excused { :too_many_rabbits } else { none }
+}
+
+pub fn Warren.rabbit_total(self) -> Int {
+  @chambers.sum(chamber => chamber.rabbits.count()) + @hat.count()
+}
+
+pub fn Warren.written_total(self) -> Int { @chambers.sum(chamber => chamber.written else 0) }
+
+fn Warren.has_sealed_blank(self) -> Bool {
+  if @tunnels.all(tunnel => tunnel.passage != :collapsed) { return false }
+  var reached: List<Size> = [@here], explored = 0
+  while explored < reached.size {
+    for neighbor in @neighbors(reached[explored]) { reached.push_unique(neighbor) }
+    explored += 1
+  }
+
+  reached.count(at => @chambers[at].written is none) < @blanks()
+}

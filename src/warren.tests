@@ -125,3 +125,20 @@ test "the gong draws one rabbit through each open tunnel" {
   expect after(setup, [:gong]) fails :nobody_to_move
   expect after(corridor([1, 1]), [:gong]) fails :no_gong
 }
+
+test "a cause is lost once the full form has no room for the rabbits" {
+  expect after(corridor([6, 0], 40), [:walk(1)] + waits(3)).lost_cause() is none
+  expect after(corridor([8, 0], 40), [:walk(1)] + waits(3)).lost_cause() == :too_many_rabbits
+  expect after(corridor([8, 0], 40), waits(4)).lost_cause() is none
+
+  strict = Setup { ..corridor([2, 0], 40), checks_hat: true }
+  expect after(strict, [:walk(1)]).lost_cause() is none
+  expect after(strict, [:walk(1)] + waits(3)).lost_cause() == :too_many_rabbits
+}
+
+test "a cause is lost once a blank can't be reached" {
+  expect after(corridor([1, 1, 1], 3), waits(1)).lost_cause() is none
+  expect after(corridor([1, 1, 1], 3), waits(2)).lost_cause() == :too_little_time
+  expect after(corridor([1, 1, 1]), [:walk(1), :collapse(2)]).lost_cause() == :sealed_off
+  expect after(corridor([1, 1, 1]), [:walk(1), :collapse(0)]).lost_cause() is none
+}

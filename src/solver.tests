@@ -1,0 +1,28 @@
+import ./samples { after, corridor, courtship }
+import ./warren { Setup }
+
+fn strictly(setup: Setup) -> Warren { Warren.new(Setup { ..setup, checks_hat: true }) }
+
+test "a win needs legal moves, every figure, and agreement that lasts until dusk" {
+  expect wins(strictly(corridor([1, 1])), [:walk(1)])
+  expect not wins(strictly(corridor([1, 1])), [])
+  expect not wins(strictly(corridor([1, 1])), [:walk(1), :wake])
+  expect not wins(strictly(corridor([1, 2])), [:walk(1)])
+}
+
+test "it finds the tool that the warren calls for" {
+  expect solve(strictly(Setup { ..courtship(1, 1), carrots: 0 }), 4) == [:walk(1), :collapse(0)]
+  expect solve(strictly(Setup { ..corridor([4]), aunts: [0] }), 4) == [:wake]
+}
+
+test "it puts the overflow in a chamber before entering it" {
+  start = strictly(corridor([2, 0], 8))
+  moves = solve(start, 4) else panic("no win was found")
+  dusk = outcome(start, moves) else panic("a move was refused")
+  expect dusk.passes_audit()
+}
+
+test "it returns no moves when waiting wins, and none when nothing does" {
+  expect solve(after(corridor([1, 1]), [:walk(1)]), 4) == []
+  expect solve(strictly(corridor([9])), 4) is none
+}
