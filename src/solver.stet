@@ -28,13 +28,30 @@ pub fn solve(start: Warren, width: Size) -> List<Action>? {
   var beam: List<Attempt> = [Attempt { warren: start, moves: [], error: error_at_dusk(start) }]
   while not beam.is_empty() {
     for attempt in beam {
-      if attempt.error == 0 and wins(start, attempt.moves) { return attempt.moves }
+      if attempt.error == 0 and wins(start, attempt.moves) { return tidy(start, attempt.moves) }
     }
 
     beam = most_promising(one_turn_later(beam), width)
   }
 
   none
+}
+
+// Replaces needless moves with waits, one or two at a time, since a detour is two moves.
+fn tidy(start: Warren, take moves: List<Action>) -> List<Action> {
+  claim if wins(start, old moves) { wins(start, result) }
+
+  for last in 0..moves.size {
+    for first in 0..=last {
+      if moves[first] == :wait or moves[last] == :wait { continue }
+      var fewer = copy moves
+      fewer[first] = :wait
+      fewer[last] = :wait
+      if wins(start, fewer) { moves = fewer }
+    }
+  }
+
+  moves
 }
 
 fn one_turn_later(beam: [Attempt]) -> List<Attempt> {

@@ -26,3 +26,8 @@ test "it returns no moves when waiting wins, and none when nothing does" {
   expect solve(after(corridor([1, 1]), [:walk(1)]), 4) == []
   expect solve(strictly(corridor([9])), 4) is none
 }
+
+test "tidying drops a detour, and keeps what's needed" {
+  moves: List<Action> = [:walk(1), :walk(0), :walk(1), :walk(2)]
+  expect tidy(strictly(corridor([1, 1, 1])), moves) == [:wait, :wait, :walk(1), :walk(2)]
+}

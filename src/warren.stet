@@ -81,6 +81,7 @@ pub type Warren {
   pub readonly here: Size = 0,
   pub readonly turn: Size = 0,
 }
+  claim @here < @chambers.size
   claim @hat.grown + @hat.kits <= 3
   claim every method { keeps_ink(old @chambers, @chambers) }
   claim every method { @total() >= old @total() }

@@ -1,0 +1,32 @@
+fn check_puzzle(seed: Int, level: Level) {
+  Puzzle { sites, start, solution } = generate(seed, level)
+  expect start.chambers.size == level.chambers and sites.size == level.chambers
+  expect Set.of(sites.map(site => site.cell)).size == level.chambers
+  expect start.tunnels.all(tunnel => sites[tunnel.from].cell.is_beside(sites[tunnel.to].cell))
+  expect start.chambers.count(chamber => chamber.aunt == :asleep) == level.aunts
+  expect start.tunnels.count(tunnel => tunnel.passage == :sweethearts) == level.sweethearts
+
+  var warren = copy start
+  for move in solution { _ = warren.act(move) }
+  while warren.turn < level.dusk { _ = warren.act(:wait) }
+  expect warren.chambers.all(chamber => chamber.written == chamber.rabbits.count())
+  expect warren.hat == Rabbits {} and warren.carrots == spare_carrots
+}
+
+test "every level digs a drawable warren whose solution works" {
+  set_time_limit(120s)
+  check_puzzle(each(0, 7, Int.max_value()), each(Level.all))
+}
+
+test "any seed does" (seed: Int) { check_puzzle(seed, :topsoil) }
+
+test "the seed decides the warren" {
+  expect generate(5, :roots) == generate(5, :roots)
+  expect generate(5, :roots) != generate(6, :roots)
+}
+
+test "a win with a rabbit under the hat isn't perfect" {
+  start = Warren.new(Setup { residents: [Rabbits { grown: 2 }], tunnels: [], dusk: 6 })
+  moves: List<Action> = [:wait, :wait, :wait, :wait, :pick_up(Rabbits { kits: 1 })]
+  expect solver.wins(start, moves) and not ends_perfectly(start, moves)
+}
