@@ -1,12 +1,5 @@
-import ./samples { after, corridor, waits }
+import ./samples { after, corridor, square, waits }
 import ./warren { Setup }
-
-const square: List<Site> = [
-  Site { name: "Alcove", cell: Cell { row: 0, column: 0 } },
-  Site { name: "Buttery", cell: Cell { row: 0, column: 1 } },
-  Site { name: "Cellar", cell: Cell { row: 1, column: 1 } },
-  Site { name: "Den", cell: Cell { row: 1, column: 0 } },
-]
 
 test "the map shows ink beside the truth, and every kind of tunnel" {
   tunnels: List<Tunnel> = [

@@ -1,5 +1,14 @@
 // Small warrens for the tests of every module.
+import ./puzzle { Cell, Site }
 import ./warren { Action, Rabbits, Setup, Tunnel, Warren }
+
+// Four chambers, lettered clockwise from the top left.
+pub const square: List<Site> = [
+  Site { name: "Alcove", cell: Cell { row: 0, column: 0 } },
+  Site { name: "Buttery", cell: Cell { row: 0, column: 1 } },
+  Site { name: "Cellar", cell: Cell { row: 1, column: 1 } },
+  Site { name: "Den", cell: Cell { row: 1, column: 0 } },
+]
 
 // A corridor of chambers with these numbers of grown rabbits, each joined to the next.
 pub fn corridor(grown: [Size], dusk: Size = 12) -> Setup {
