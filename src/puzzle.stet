@@ -12,9 +12,9 @@ const search_width = 2
 const spare_turns = 2
 const spare_carrots = 3
 
-// Each chamber's name begins with its letter.
+// Each chamber's name begins with its letter, and has at most ten, to fit on the map.
 const names: List<List<Text>> = [
-  ["Antechamber", "Arrivals", "Alcove"],
+  ["Atrium", "Arrivals", "Alcove"],
   ["Ballroom", "Boudoir", "Buttery", "Belfry"],
   ["Cloakroom", "Crumbery", "Chapel", "Cellar"],
   ["Dormitory", "Dairy", "Dugout", "Den"],

@@ -30,3 +30,5 @@ test "a win with a rabbit under the hat isn't perfect" {
   moves: List<Action> = [:wait, :wait, :wait, :wait, :pick_up(Rabbits { kits: 1 })]
   expect solver.wins(start, moves) and not ends_perfectly(start, moves)
 }
+
+expect names.all(choices => choices.all(name => name.size <= 10))
