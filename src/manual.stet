@@ -27,6 +27,9 @@ pub const commands = """
   These are free:
     look            show the map
     rules           how rabbits breed, and how to read the map
+    think go B, ... see the map as it would be after some moves
+    hint            overhear a good next move
+    solution        see one way to win this warren from the start
     retry           start this warren again, with a fresh form
     next            go deeper, once the Auditor approves
     quit

@@ -161,8 +161,27 @@ fn Party.among(self, rabbits: Rabbits) -> Rabbits {
   if @count is some(count) { rabbits.eldest(count) } else { rabbits }
 }
 
-// What to type for one of the solver's moves.
-pub fn spell(action: Action) -> Text {
+// What to type for the solver's moves, ending with the audit. A run of waits is one order.
+pub fn spell_plan(moves: [Action]) -> List<Text> {
+  var phrases = List<Text>(), waits = 0
+  for move in moves {
+    if move == :wait {
+      waits += 1
+      continue
+    }
+
+    if waits > 0 {
+      phrases.push(if waits == 1 { "wait" } else { "wait {waits}" })
+    }
+
+    waits = 0
+    phrases.push(spell(move))
+  }
+
+  phrases + ["audit"]
+}
+
+fn spell(action: Action) -> Text {
   match action {
     :walk(to) => "go {letter(to)}"
     :wait => "wait"

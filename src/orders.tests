@@ -58,3 +58,6 @@ test "a spelled action reads back as itself" {
 
   for action in actions { expect meaning(spell(action).lower_ascii()) == (action, 1) }
 }
+
+expect spell_plan([:wait, :wait, :wake, :wait, :walk(1), :wait])
+  == ["wait 2", "wake", "wait", "go B", "audit"]

@@ -6,24 +6,41 @@ import ./manual
 import ./map
 import ./orders { Mistake }
 import ./puzzle { Puzzle }
+import ./solver
 import ./story
-import ./warren { Refusal, Warren }
+import ./warren { Action, Refusal, Warren }
 
 const page_width = 79.0
 
-type Command = look | help | rules | retry | next | quit | play(Text)
+// A hint tries these searches in turn, from the quickest to the most thorough.
+const hint_widths: List<Size> = [2, 8, 32]
+
+type Command =
+  | look
+  | help
+  | rules
+  | think(Text)
+  | hint
+  | solution
+  | retry
+  | next
+  | quit
+  | play(Text)
 
 pub type Session {
   seed: Int,
   level: Level,
   puzzle: Puzzle,
   warren: Warren,
+  // The latest winning plan, as a move for each turn since dawn. Hints keep to it while it works,
+  // since a fresh search might not find it again.
+  plan: List<Action>,
   pub readonly is_over: Bool = false,
 }
 
 pub fn Session.new(seed: Int, level: Level) -> Session {
   dealt = puzzle.generate(seed, level)
-  Session { seed, level, warren: dealt.start, puzzle: dealt }
+  Session { seed, level, warren: dealt.start, plan: dealt.solution, puzzle: dealt }
 }
 
 pub fn Session.opening(self) -> List<Text> { page(manual.opening) + [""] + @arrival() }
@@ -41,10 +58,13 @@ pub fn Session.respond(edit self, line: Str) -> List<Text> {
 
 fn parse_command(line: Str) -> Command {
   text = line.trim().lower_ascii()
+  if text.cut(' ') is ("think", rest) { return :think(rest else "") }
   match text {
     "" | "look" | "l" | "map" => :look
     "help" | "?" => :help
     "rules" => :rules
+    "hint" => :hint
+    "solution" => :solution
     "retry" | "restart" => :retry
     "next" => :next
     "quit" | "exit" => :quit
@@ -57,9 +77,14 @@ fn Session.obey(edit self, command: Command) -> List<Text> {
     :look => @map()
     :help => page(manual.commands)
     :rules => page(manual.rules) + [""] + page(map.legend).map(line => "  {line}")
+    :think(text) => @think(text)
+    :hint => @hint()
+    :solution =>
+      paragraph("From a fresh form, this passes: {orders.spell_plan(@puzzle.solution).join(", ")}")
     :play(text) => @play(text)
     :retry => {
       @warren = @puzzle.start
+      @plan = @puzzle.solution
       paragraph("You come back on a day exactly like this one, with a fresh form.")
         + [""]
         + @arrival()
@@ -96,14 +121,65 @@ fn Session.play(edit self, text: Str) -> List<Text> {
   events + @map() + advice(@warren)
 }
 
+fn Session.think(self, text: Str) -> List<Text> {
+  if text.is_blank() { fail Mistake.usage("think take 2, go B") }
+  line = orders.parse(text, @puzzle.sites)
+  if @warren.is_dusk() { return @way_onward() }
+
+  imagined = day.play(@warren, @puzzle.sites, line).warren
+  prospect = if passes_untouched(imagined) {
+    "That would pass the audit. "
+  } else if imagined.lost_cause() is some(cause) {
+    "{story.lost_cause(cause)} "
+  } else {
+    ""
+  }
+
+  ["You shut your eyes and picture it.", ""]
+    + map.draw(@puzzle.sites, imagined)
+    + [""]
+    + paragraph("{prospect}You open your eyes. None of it has happened.")
+}
+
+fn Session.hint(edit self) -> List<Text> {
+  if @warren.is_dusk() { return @way_onward() }
+  if @warren.lost_cause() is not none or passes_untouched(@warren) { return advice(@warren) }
+
+  moves = @winning_moves() else return paragraph(
+    "An old rabbit studies your form for a long time. \"There may be a way, dear, but I can't see it. There's always RETRY.\""
+  )
+
+  @plan = List.filled(@warren.turn, Action.wait) + moves
+  step = orders.spell_plan(moves)[0]
+  paragraph("An old rabbit murmurs, to nobody: \"If it were me, which it isn't, I'd {step}.\"")
+}
+
+fn Session.winning_moves(self) -> List<Action>? {
+  claim if result is some(moves) { solver.wins(@warren, moves) }
+
+  if @warren.turn < @plan.size and solver.wins(@warren, @plan[@warren.turn..]) {
+    return copy @plan[@warren.turn..]
+  }
+
+  for width in hint_widths {
+    if solver.solve(@warren, width) is some(moves) { return moves }
+  }
+
+  none
+}
+
+fn passes_untouched(warren: Warren) -> Bool { solver.wins(warren, []) }
+
 fn advice(warren: Warren) -> List<Text> {
   if warren.lost_cause() is some(cause) {
     return paragraph("{story.lost_cause(cause)} You may RETRY, or face the AUDIT.")
   }
 
-  var dusk = copy warren
-  dusk.wait_for_dusk()
-  if dusk.passes_audit() { paragraph("Touch nothing, and you'll pass. Type AUDIT.") } else { [] }
+  if passes_untouched(warren) {
+    paragraph("Touch nothing, and you'll pass. Type AUDIT.")
+  } else {
+    []
+  }
 }
 
 fn Session.audit(self) -> List<Text> {
@@ -117,7 +193,7 @@ fn Session.audit(self) -> List<Text> {
 fn Session.way_onward(self) -> List<Text> {
   paragraph(
     if not @has_won() {
-      "The day is over. Type RETRY for a fresh form."
+      "The day is over. Type RETRY for a fresh form, or SOLUTION to peek."
     } else if @level.deeper() is none {
       "The day is yours. Type NEXT to hand in the census."
     } else {

@@ -1,8 +1,8 @@
 fn Session.say(edit self, line: Str) -> Text { @respond(line).join(" ") }
 
 fn Session.win(edit self) -> Text {
-  moves = @puzzle.solution.map(orders.spell) + ["audit"]
-  @say(moves.join(", "))
+  (_, some(moves)) = @say("solution").cut_text(": ") else panic("no solution was printed")
+  @say(moves)
 }
 
 test "the solutions, typed in, win every level and reach the ending" {
@@ -37,4 +37,40 @@ test "every page fits in 80 columns" {
   var game = Session.new(1, :clay)
   pages = game.opening() + game.respond("help") + game.respond("rules") + game.respond("audit")
   expect pages.all(line => line.size <= 80)
+}
+
+test "thinking shows the map that the moves would make, and changes nothing" {
+  var game = Session.new(1, :topsoil)
+  thought = game.say("think take 2, b")
+  expect game == Session.new(1, :topsoil)
+  _ = game.say("take 2, b")
+  expect thought.contains(game.say("look"))
+}
+
+test "following the hints wins, even after leaving the intended solution" {
+  var game = Session.new(each(1, 2, 3), each(Level.topsoil, Level.roots, Level.clay))
+  _ = game.say("take 1")
+  while not passes_untouched(game.warren) {
+    turn = game.warren.turn
+    (_, some(step)) = game.say("hint").cut_text("I'd ") else panic("no hint was given")
+    expect game.warren.turn == turn
+    _ = game.say(step.trim_suffix(".\""))
+    expect game.warren.turn > turn
+  }
+
+  // The last hinted move may itself have ended the day.
+  if not game.warren.is_dusk() {
+    expect game.say("hint").contains("Touch nothing") and game.say("audit").contains("APPROVED")
+  }
+
+  expect game.has_won()
+}
+
+test "a hint admits it when the day is lost" {
+  var game = Session.new(1, :topsoil)
+  expect game.say("wait 10").contains("more blanks on the form than turns")
+  expect game.say("hint").contains("more blanks on the form than turns")
+  _ = game.say("retry")
+  _ = game.say("wait 9")
+  expect game.say("hint").contains("I can't see it")
 }
