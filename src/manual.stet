@@ -28,6 +28,7 @@ pub const commands = """
     look            show the map
     rules           how rabbits breed, and how to read the map
     think go B, ... see the map as it would be after some moves
+    ask             question the residents
     hint            overhear a good next move
     solution        see one way to win this warren from the start
     retry           start this warren again, with a fresh form

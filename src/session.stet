@@ -6,6 +6,7 @@ import ./manual
 import ./map
 import ./orders { Mistake }
 import ./puzzle { Puzzle }
+import ./residents
 import ./solver
 import ./story
 import ./warren { Action, Refusal, Warren }
@@ -20,6 +21,7 @@ type Command =
   | help
   | rules
   | think(Text)
+  | ask
   | hint
   | solution
   | retry
@@ -35,6 +37,7 @@ pub type Session {
   // The latest winning plan, as a move for each turn since dawn. Hints keep to it while it works,
   // since a fresh search might not find it again.
   plan: List<Action>,
+  times_asked: Size = 0,
   pub readonly is_over: Bool = false,
 }
 
@@ -58,7 +61,9 @@ pub fn Session.respond(edit self, line: Str) -> List<Text> {
 
 fn parse_command(line: Str) -> Command {
   text = line.trim().lower_ascii()
-  if text.cut(' ') is ("think", rest) { return :think(rest else "") }
+  (verb, rest) = text.cut(' ')
+  if verb == "think" { return :think(rest else "") }
+  if verb is "ask" | "talk" { return :ask }
   match text {
     "" | "look" | "l" | "map" => :look
     "help" | "?" => :help
@@ -78,6 +83,10 @@ fn Session.obey(edit self, command: Command) -> List<Text> {
     :help => page(manual.commands)
     :rules => page(manual.rules) + [""] + page(map.legend).map(line => "  {line}")
     :think(text) => @think(text)
+    :ask => {
+      @times_asked += 1
+      paragraph(residents.answer(@warren, @times_asked - 1))
+    }
     :hint => @hint()
     :solution =>
       paragraph("From a fresh form, this passes: {orders.spell_plan(@puzzle.solution).join(", ")}")

@@ -74,3 +74,9 @@ test "a hint admits it when the day is lost" {
   _ = game.say("wait 9")
   expect game.say("hint").contains("I can't see it")
 }
+
+test "asking twice gets two answers" {
+  var game = Session.new(1, :topsoil)
+  first = game.say("ask")
+  expect game.say("ask the rabbits how many") != first
+}

@@ -180,7 +180,7 @@ pub fn Warren.litter(self, at: Size) -> Size {
 }
 
 // Sweethearts meet in the tunnel, where no aunt can see them.
-fn Warren.is_courting(self, tunnel: Tunnel) -> Bool {
+pub fn Warren.is_courting(self, tunnel: Tunnel) -> Bool {
   tunnel.passage == :sweethearts
     and @chambers[tunnel.from].rabbits.grown > 0
     and @chambers[tunnel.to].rabbits.grown > 0
