@@ -12,6 +12,7 @@ import ./story
 import ./warren { Action, Refusal, Warren }
 
 const page_width = 79.0
+const orders_per_line = 4
 
 // A hint tries these searches in turn, from the quickest to the most thorough.
 const hint_widths: List<Size> = [2, 8, 32]
@@ -24,6 +25,7 @@ type Command =
   | ask
   | hint
   | solution
+  | undo
   | retry
   | next
   | quit
@@ -64,12 +66,13 @@ fn parse_command(line: Str) -> Command {
   (verb, rest) = text.cut(' ')
   if verb == "think" { return :think(rest else "") }
   if verb is "ask" | "talk" { return :ask }
+  if verb is "" | "look" | "l" | "map" | "inventory" { return :look }
+  if verb is "help" | "?" { return :help }
   match text {
-    "" | "look" | "l" | "map" => :look
-    "help" | "?" => :help
     "rules" => :rules
     "hint" => :hint
     "solution" => :solution
+    "undo" | "erase" => :undo
     "retry" | "restart" => :retry
     "next" => :next
     "quit" | "exit" => :quit
@@ -88,8 +91,8 @@ fn Session.obey(edit self, command: Command) -> List<Text> {
       paragraph(residents.answer(@warren, @times_asked - 1))
     }
     :hint => @hint()
-    :solution =>
-      paragraph("From a fresh form, this passes: {orders.spell_plan(@puzzle.solution).join(", ")}")
+    :solution => ["From a fresh form, these lines pass:"] + listing(@puzzle.solution)
+    :undo => paragraph("The pen cannot be corrected. You may THINK first, or RETRY afterward.")
     :play(text) => @play(text)
     :retry => {
       @warren = @puzzle.start
@@ -223,6 +226,11 @@ fn Session.descend(edit self) -> List<Text> {
 
   self = Session.new(@seed, deeper)
   @arrival()
+}
+
+// Breaks lines only between orders, so that each can be typed as it stands.
+fn listing(moves: [Action]) -> List<Text> {
+  orders.spell_plan(moves).chunks(orders_per_line).map(chunk => "  {chunk.join(", ")}")
 }
 
 fn paragraph(text: Str) -> List<Text> {

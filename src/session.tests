@@ -1,8 +1,10 @@
 fn Session.say(edit self, line: Str) -> Text { @respond(line).join(" ") }
 
 fn Session.win(edit self) -> Text {
-  (_, some(moves)) = @say("solution").cut_text(": ") else panic("no solution was printed")
-  @say(moves)
+  listing = @respond("solution")
+  var replies = ""
+  for line in listing[1..] { replies.add(@say(line)) }
+  replies
 }
 
 test "the solutions, typed in, win every level and reach the ending" {
@@ -79,4 +81,11 @@ test "asking twice gets two answers" {
   var game = Session.new(1, :topsoil)
   first = game.say("ask")
   expect game.say("ask the rabbits how many") != first
+}
+
+test "an adventurer's habits get an answer" {
+  var game = Session.new(1, :topsoil)
+  expect game.say("undo").contains("cannot be corrected")
+  expect game.say("help lure") == game.say("help")
+  expect game.say("Look around") == game.say("")
 }
