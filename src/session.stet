@@ -81,6 +81,9 @@ fn parse_command(line: Str) -> Command {
 }
 
 fn Session.obey(edit self, command: Command) -> List<Text> {
+  // Looking, thinking and making mistakes cost no time, and change nothing in the warren.
+  claim if fails or command is not (:play(_) | :retry | :next) { identical(@warren, old @warren) }
+
   match command {
     :look => @map()
     :help => page(manual.commands)

@@ -89,3 +89,43 @@ test "an adventurer's habits get an answer" {
   expect game.say("help lure") == game.say("help")
   expect game.say("Look around") == game.say("")
 }
+
+table Word | text: Str {
+  go       | "go"
+  pick_up  | "take"
+  drop     | "drop"
+  lure     | "lure"
+  to       | "to"
+  from     | "from"
+  a        | "a"
+  b        | "b"
+  e        | "e"
+  south    | "south"
+  two      | "2"
+  huge     | "72057594037927936"
+  all      | "all"
+  kits     | "kits"
+  comma    | ","
+  wait     | "wait"
+  wake     | "wake"
+  collapse | "collapse"
+  think    | "think"
+  ask      | "ask"
+  audit    | "audit"
+  hint     | "hint"
+}
+
+test "no jumble of words rewrites a figure or loses a rabbit" (
+  lines: List<List<Word>>,
+  noise: Text,
+) {
+  var game = Session.new(1, :roots)
+  for line in lines.map(words => words.map(word => word.text).join(" ")) + ["go {noise}"] {
+    before = copy game.warren
+    _ = game.respond(line)
+    expect game.warren.rabbit_total() >= before.rabbit_total()
+    for at, chamber in before.chambers {
+      expect chamber.written is none or game.warren.chambers[at].written == chamber.written
+    }
+  }
+}

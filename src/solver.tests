@@ -31,3 +31,23 @@ test "tidying drops a detour, and keeps what's needed" {
   moves: List<Action> = [:walk(1), :walk(0), :walk(1), :walk(2)]
   expect tidy(strictly(corridor([1, 1, 1])), moves) == [:wait, :wait, :walk(1), :walk(2)]
 }
+
+// Each number picks one of the moves on offer, so that few are refused.
+test "the map's forecast comes true, and a lost cause stays lost" (
+  picks: List<u8>,
+  checks_hat: Bool,
+) {
+  setup = Setup { ..courtship(3, 2), aunts: [1], has_gong: true, checks_hat }
+  var warren = Warren.new(setup), was_lost = false
+  for pick in picks {
+    moves = candidate_moves(warren)
+    _ = warren.act(moves[Int(pick) % moves.size]) catch _ { continue }
+    was_lost = was_lost or warren.lost_cause() is not none
+  }
+
+  var forecast = copy warren
+  forecast.wait_for_dusk()
+  while warren.turn < 12 { _ = warren.act(:wait) }
+  expect warren == forecast
+  expect not (was_lost and warren.passes_audit())
+}

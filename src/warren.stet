@@ -206,6 +206,18 @@ pub fn Warren.act(edit self, action: Action) -> List<Size>? {
     @total() == old @total() + (if result is some(litters) { litters.sum() } else { 0 })
   }
 
+  // Unless a tool is used, a chamber changes by its litter at the bell, and in no other way.
+  claim if succeeds and action is :wait | :walk(_) {
+    every at, chamber in old @chambers {
+      if result is none {
+        @chambers[at].rabbits == chamber.rabbits
+      } else {
+        @chambers[at].rabbits.kits == kits_due(old @chambers, old @tunnels, at)
+          and @chambers[at].rabbits.grown == chamber.rabbits.grown + chamber.rabbits.kits
+      }
+    }
+  }
+
   if @is_dusk() { fail Refusal.after_dusk }
   match action {
     :walk(to) => @walk(to)
