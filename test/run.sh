@@ -7,3 +7,28 @@ grep -q REJECTED lost
 
 # A seed gives the same game every time.
 printf 'help\naudit\nquit\n' | "$PROGRAM" --seed 1 | diff lost -
+
+# The printed solutions, typed in one after another, reach the ending.
+for seed in ${SEEDS:--1 2027 9223372036854775807}; do
+  : > moves
+  for level in 1 2 3 4 5 6; do
+    echo solution | "$PROGRAM" --seed "$seed" --level $level | sed '1,/these lines pass/d' >> moves
+    echo next >> moves
+  done
+
+  "$PROGRAM" --seed "$seed" < moves > won
+  if [ "$(grep -c APPROVED won)" != 6 ] || ! grep -q 'nothing below but rock' won; then
+    echo "seed $seed wasn't won"
+    exit 1
+  fi
+
+  if grep '.\{81\}' won; then
+    echo "seed $seed printed a line that's too wide"
+    exit 1
+  fi
+done
+
+# A line of a million orders is refused whole.
+{ yes 'wait,' | head -n 1000000 | tr -d '\n'; printf '\nlook\n'; } | "$PROGRAM" --seed 1 > long
+grep -q "aren't that many turns" long
+[ "$(grep -c '12 turns to dusk' long)" = 2 ]
