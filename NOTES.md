@@ -17,3 +17,20 @@
 6. **The audit is fair.** I pass just when every chamber has a figure and holds that many rabbits,
    and my hat is empty if the Auditor looks under it.
 7. **My hat holds three rabbits at most.**
+
+## Other rules
+- Every move takes one turn. The bell rings after the turn's move, so a chamber that's entered on
+  that turn is written down before its kits arrive.
+- At a bell, two grown rabbits have one kit, unless the chamber's aunt is awake. A sweethearts'
+  tunnel adds one if both ends have a grown rabbit, whatever the aunts do. Then older kits grow up.
+- Kits count on the form. Aunts don't, and nor do rabbits under the hat, who grow up but don't breed.
+- The map shows the true numbers of every chamber, even one that hasn't been entered.
+- A chamber that's never entered fails the audit.
+- A carrot trail runs along one open tunnel, to or from your chamber, and costs a carrot a rabbit.
+- The gong, from level 5, draws one rabbit from each neighboring chamber, a grown one if it can.
+- A collapsed tunnel stays shut, even if that makes the day impossible to win.
+- A line of several moves is carried out whole or not at all. One that would run past dusk is refused.
+- A warren comes with three more carrots than its solution eats, and at least two turns that the
+  solution spends waiting.
+- There's no undo. `retry` restarts the same warren, as often as you like. `next` needs a passed audit.
+- Nothing is saved. `quit` prints the seed and the level, and the end of the input also ends the game.
