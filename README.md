@@ -33,8 +33,9 @@ as it would be, and `hint` suggests a move. This line wins the first level of `-
   a win, and then says that it can't see one.
 
 ## What's only tested
-Which moves are allowed and where each tool sends the rabbits, how typed words become commands, the
-map and all other text, and the warning that a day can no longer be won.
+Which moves are allowed, where each tool sends the rabbits, that a tool acts before the bell of the
+same turn, how typed words become commands, the map and all other text, and the warning that a day
+can no longer be won.
 
 ## The code
 src/warren.stet has the rules. src/solver.stet searches for wins, and src/puzzle.stet uses it to deal
