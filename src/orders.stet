@@ -161,6 +161,19 @@ fn Party.among(self, rabbits: Rabbits) -> Rabbits {
   if @count is some(count) { rabbits.eldest(count) } else { rabbits }
 }
 
+// Whether any words mean this action now. A count takes grown rabbits first, so none ask for kits
+// along with only some of the grown ones. A plan can come to need that if an earlier move changes.
+pub fn can_spell(action: Action, warren: Warren) -> Bool {
+  (source, party) = match action {
+    :pick_up(party) | :lure_to(_, party) => (warren.chambers[warren.here].rabbits, party)
+    :put_down(party) => (warren.hat, party)
+    :lure_from(from, party) => ((warren.chambers.get(from) else return false).rabbits, party)
+    :walk(_) | :wait | :wake | :hush | :collapse(_) | :gong => return true
+  }
+
+  party.grown == 0 or party.kits == 0 or party.grown >= source.grown
+}
+
 // What to type for the solver's moves, ending with the audit. A run of waits is one order.
 pub fn spell_plan(moves: [Action]) -> List<Text> {
   var phrases = List<Text>(), waits = 0

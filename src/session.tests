@@ -19,6 +19,13 @@ test "the solutions, typed in, win every level and reach the ending" {
   expect game.is_over
 }
 
+// Tidying this solution once left it with a trail for a kit and only some of the grown rabbits.
+test "the solution of seed 582 on level 5, typed in, wins" {
+  set_time_limit(120s)
+  var game = Session.new(582, :flint)
+  expect game.win().contains("APPROVED")
+}
+
 test "a failed audit closes the stairs, and retry brings back the same warren" {
   var game = Session.new(1, :topsoil)
   expect game.say("audit").contains("REJECTED")

@@ -1,4 +1,5 @@
 // Looks for moves that pass the audit. It's a beam search, so it can miss a win that exists.
+import ./orders
 import ./warren { Action, Rabbits, Warren, hat_capacity }
 
 // A trail longer than this is legal, but rarely needed, and would slow the search.
@@ -6,10 +7,12 @@ const largest_party = 4
 
 type Attempt { warren: Warren, moves: List<Action>, error: Int }
 
-// Makes the moves and then waits for the Auditor. Returns none if a move is refused.
+// Makes the moves and then waits for the Auditor. Returns none if a move is refused, or if a player
+// couldn't ask for it.
 pub fn outcome(start: Warren, moves: [Action]) -> Warren? {
   var warren = copy start
   for move in moves {
+    if not orders.can_spell(move, warren) { return none }
     _ = warren.act(move) catch _ { return none }
   }
 

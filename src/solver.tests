@@ -51,3 +51,24 @@ test "the map's forecast comes true, and a lost cause stays lost" (
   expect warren == forecast
   expect not (was_lost and warren.passes_audit())
 }
+
+// No words ask for a kit and only some of the grown rabbits: "take 2" would mean two grown ones.
+test "a win needs moves that a player can ask for" {
+  setup = Setup { ..corridor([0, 0], 2), residents: [Rabbits { grown: 2, kits: 1 }, Rabbits {}] }
+  for party in [Rabbits { grown: 2 }, Rabbits { kits: 1 }, Rabbits { grown: 2, kits: 1 }] {
+    expect outcome(strictly(setup), [:pick_up(party), :put_down(party)]) is not none
+  }
+
+  mixed = Rabbits { grown: 1, kits: 1 }
+  plans: List<List<Action>> = [
+    [:pick_up(mixed)],
+    [:lure_to(1, mixed)],
+    [:walk(1), :lure_from(0, mixed)],
+    [:pick_up(Rabbits { grown: 2, kits: 1 }), :put_down(mixed)],
+  ]
+
+  for moves in plans {
+    _ = after(setup, moves)
+    expect outcome(strictly(setup), moves) is none
+  }
+}
