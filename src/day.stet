@@ -1,4 +1,5 @@
 // Carries out a line of orders, and tells what happened.
+import ./commands
 import ./orders { Order }
 import ./puzzle { Site }
 import ./story
@@ -21,4 +22,23 @@ pub fn play(start: Warren, sites: [Site], orders: [Order]) -> Played {
   }
 
   Played { warren, events }
+}
+
+// The warren after a player types this line. Returns none if it isn't a line of moves, or has a
+// mistake or a refusal in it. At dusk, moves are read and do nothing.
+pub fn after_line(start: Warren, sites: [Site], line: Str) -> Warren? {
+  :play(text) = commands.parse(line) else return none
+  typed = orders.parse(text, sites) catch _ { return none }
+  if start.is_dusk() { return start }
+  played = play(start, sites, typed) catch _ { return none }
+  played.warren
+}
+
+// The warren that the Auditor approves, if typing these lines plays the day out to a win.
+pub fn won_by_typing(start: Warren, sites: [Site], lines: [Text]) -> Warren? {
+  claim if result is some(dusk) { dusk.turn >= dusk.dusk and dusk.passes_audit() }
+
+  var warren = copy start
+  for line in lines { warren = try after_line(warren, sites, line) }
+  if warren.is_dusk() and warren.passes_audit() { warren } else { none }
 }

@@ -44,3 +44,19 @@ test "the verdict depends on whether the hat is lifted" {
   warren = played(Setup { ..corridor([2], 8), checks_hat }, "wait 4, take kit, audit").warren
   expect story.verdict(warren).ends_with(if checks_hat { "REJECTED." } else { "APPROVED." })
 }
+
+test "lines win only if each is carried out, and the last leaves an approved warren at dusk" {
+  (start, sites) = (after(corridor([1, 1]), []), square[..2])
+  expect won_by_typing(start, sites, ["  Go B", "audit"]) is not none
+  expect won_by_typing(start, sites, ["go B, wait 11", "audit"]) is not none
+
+  losing: List<List<Text>> = [
+    ["audit"],
+    ["go B"],
+    ["go B", "wake", "audit"],
+    ["go B", "juggle", "audit"],
+    ["think go B", "audit"],
+  ]
+
+  for lines in losing { expect won_by_typing(start, sites, lines) is none }
+}

@@ -35,6 +35,7 @@ pub type Mistake =
   | usage(example: Text)
   | solid_earth(Direction)
 
+const orders_per_line = 4
 const filler: List<Text> = ["the", "rabbit", "rabbits", "aunt", "tunnel"]
 
 // Reads orders that are separated by commas or semicolons. The text has to be in lower case.
@@ -192,6 +193,11 @@ pub fn spell_plan(moves: [Action]) -> List<Text> {
   }
 
   phrases + ["audit"]
+}
+
+// Breaks lines only between orders, so that each can be typed as it stands.
+pub fn listing(moves: [Action]) -> List<Text> {
+  spell_plan(moves).chunks(orders_per_line).map(chunk => "  {chunk.join(", ")}")
 }
 
 fn spell(action: Action) -> Text {

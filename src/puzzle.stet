@@ -1,7 +1,9 @@
 // Turns a seed and a level into a warren that can be won. Warrens are dug at random until the
 // solver wins one in an interesting way.
 import random { Rng }
+import ./day
 import ./levels { Level }
+import ./orders
 import ./solver
 import ./warren { Action, Rabbits, Setup, Tunnel, Warren }
 
@@ -33,7 +35,7 @@ pub data Site { name: Text, cell: Cell }
 pub data Puzzle { sites: List<Site>, start: Warren, solution: List<Action> }
 
 pub fn generate(seed: Int, level: Level) -> Puzzle {
-  claim ends_perfectly(result.start, result.solution)
+  claim result.ends_perfectly()
 
   var rng = random.stream(seed, level.number())
   loop {
@@ -46,15 +48,16 @@ pub fn generate(seed: Int, level: Level) -> Puzzle {
     if not is_interesting(level, solution) { continue }
 
     start = Warren.new(Setup { ..setup, carrots: solution.sum(carrots_eaten) + spare_carrots })
-    if ends_perfectly(start, solution) {
-      return Puzzle { sites: name_sites(edit rng, cells), start, solution }
-    }
+    dealt = Puzzle { sites: name_sites(edit rng, cells), start, solution }
+    if dealt.ends_perfectly() { return dealt }
   }
 }
 
-// Whether the moves are legal, and leave every figure true at dusk with nobody under the hat.
-fn ends_perfectly(start: Warren, moves: [Action]) -> Bool {
-  solver.outcome(start, moves) is some(dusk) and dusk.passes_audit() and dusk.hat.count() == 0
+// Whether the solution, typed as it's printed, leaves every figure true at dusk with nobody under
+// the hat.
+pub fn Puzzle.ends_perfectly(self) -> Bool {
+  day.won_by_typing(@start, @sites, orders.listing(@solution)) is some(dusk)
+    and dusk.hat.count() == 0
 }
 
 // Grows a connected warren on the grid, and then adds tunnels that make loops.

@@ -1,5 +1,6 @@
 // One sitting at the game: takes a line that the player typed, and returns the lines to print.
 import unicode/wrapping
+import ./commands { Command }
 import ./day
 import ./levels { Level }
 import ./manual
@@ -12,24 +13,9 @@ import ./story
 import ./warren { Action, Refusal, Warren }
 
 const page_width = 79.0
-const orders_per_line = 4
 
 // A hint tries these searches in turn, from the quickest to the most thorough.
 const hint_widths: List<Size> = [2, 8, 32]
-
-type Command =
-  | look
-  | help
-  | rules
-  | think(Text)
-  | ask
-  | hint
-  | solution
-  | undo
-  | retry
-  | next
-  | quit
-  | play(Text)
 
 pub type Session {
   seed: Int,
@@ -42,6 +28,7 @@ pub type Session {
   times_asked: Size = 0,
   pub readonly is_over: Bool = false,
 }
+  claim @puzzle.ends_perfectly()
 
 pub fn Session.new(seed: Int, level: Level) -> Session {
   dealt = puzzle.generate(seed, level)
@@ -51,7 +38,10 @@ pub fn Session.new(seed: Int, level: Level) -> Session {
 pub fn Session.opening(self) -> List<Text> { page(manual.opening) + [""] + @arrival() }
 
 pub fn Session.respond(edit self, line: Str) -> List<Text> {
-  @obey(parse_command(line)) catch e {
+  // A line does just what it did when the solution or the hint was checked.
+  claim if day.after_line(old @warren, old @puzzle.sites, line) is some(after) { @warren == after }
+
+  @obey(commands.parse(line)) catch e {
     reason = match e {
       Mistake(mistake) => story.mistake(mistake)
       Refusal(refusal) => story.refusal(@puzzle.sites, refusal)
@@ -61,28 +51,10 @@ pub fn Session.respond(edit self, line: Str) -> List<Text> {
   }
 }
 
-fn parse_command(line: Str) -> Command {
-  text = line.trim().lower_ascii()
-  (verb, rest) = text.cut(' ')
-  if verb == "think" { return :think(rest else "") }
-  if verb is "ask" | "talk" { return :ask }
-  if verb is "" | "look" | "l" | "map" | "inventory" { return :look }
-  if verb is "help" | "?" { return :help }
-  match text {
-    "rules" => :rules
-    "hint" => :hint
-    "solution" => :solution
-    "undo" | "erase" => :undo
-    "retry" | "restart" => :retry
-    "next" => :next
-    "quit" | "exit" => :quit
-    else => :play(text)
-  }
-}
-
 fn Session.obey(edit self, command: Command) -> List<Text> {
   // Looking, thinking and making mistakes cost no time, and change nothing in the warren.
   claim if fails or command is not (:play(_) | :retry | :next) { identical(@warren, old @warren) }
+  claim if command is :solution { succeeds and result[1..] == orders.listing(@puzzle.solution) }
 
   match command {
     :look => @map()
@@ -94,7 +66,7 @@ fn Session.obey(edit self, command: Command) -> List<Text> {
       paragraph(residents.answer(@warren, @times_asked - 1))
     }
     :hint => @hint()
-    :solution => ["From a fresh form, these lines pass:"] + listing(@puzzle.solution)
+    :solution => ["From a fresh form, these lines pass:"] + orders.listing(@puzzle.solution)
     :undo => paragraph("The pen cannot be corrected. You may THINK first, or RETRY afterward.")
     :play(text) => @play(text)
     :retry => {
@@ -170,17 +142,22 @@ fn Session.hint(edit self) -> List<Text> {
 }
 
 fn Session.winning_moves(self) -> List<Action>? {
-  claim if result is some(moves) { solver.wins(@warren, moves) }
+  claim if result is some(moves) { @wins_as_hinted(moves) }
 
-  if @warren.turn < @plan.size and solver.wins(@warren, @plan[@warren.turn..]) {
+  if @warren.turn < @plan.size and @wins_as_hinted(@plan[@warren.turn..]) {
     return copy @plan[@warren.turn..]
   }
 
   for width in hint_widths {
-    if solver.solve(@warren, width) is some(moves) { return moves }
+    if solver.solve(@warren, width) is some(moves) and @wins_as_hinted(moves) { return moves }
   }
 
   none
+}
+
+// Whether the moves win when they're typed in the words that hints give them, one to a line.
+fn Session.wins_as_hinted(self, moves: [Action]) -> Bool {
+  day.won_by_typing(@warren, @puzzle.sites, orders.spell_plan(moves)) is not none
 }
 
 fn passes_untouched(warren: Warren) -> Bool { solver.wins(warren, []) }
@@ -229,11 +206,6 @@ fn Session.descend(edit self) -> List<Text> {
 
   self = Session.new(@seed, deeper)
   @arrival()
-}
-
-// Breaks lines only between orders, so that each can be typed as it stands.
-fn listing(moves: [Action]) -> List<Text> {
-  orders.spell_plan(moves).chunks(orders_per_line).map(chunk => "  {chunk.join(", ")}")
 }
 
 fn paragraph(text: Str) -> List<Text> {

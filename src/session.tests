@@ -1,3 +1,6 @@
+import ./samples { corridor, square, waits }
+import ./warren { Rabbits, Setup }
+
 fn Session.say(edit self, line: Str) -> Text { @respond(line).join(" ") }
 
 fn Session.win(edit self) -> Text {
@@ -5,6 +8,21 @@ fn Session.win(edit self) -> Text {
   var replies = ""
   for line in listing[1..] { replies.add(@say(line)) }
   replies
+}
+
+fn Session.follow_hints(edit self) {
+  while not passes_untouched(@warren) {
+    turn = @warren.turn
+    (_, some(step)) = @say("hint").cut_text("I'd ") else panic("no hint was given")
+    expect @warren.turn == turn
+    _ = @say(step.trim_suffix(".\""))
+    expect @warren.turn > turn
+  }
+
+  // The last hinted move may itself have ended the day.
+  if not @warren.is_dusk() {
+    expect @say("hint").contains("Touch nothing") and @say("audit").contains("APPROVED")
+  }
 }
 
 test "the solutions, typed in, win every level and reach the ending" {
@@ -59,19 +77,28 @@ test "thinking shows the map that the moves would make, and changes nothing" {
 test "following the hints wins, even after leaving the intended solution" {
   var game = Session.new(each(1, 2, 3), each(Level.topsoil, Level.roots, Level.clay))
   _ = game.say("take 1")
-  while not passes_untouched(game.warren) {
-    turn = game.warren.turn
-    (_, some(step)) = game.say("hint").cut_text("I'd ") else panic("no hint was given")
-    expect game.warren.turn == turn
-    _ = game.say(step.trim_suffix(".\""))
-    expect game.warren.turn > turn
-  }
+  game.follow_hints()
+  expect game.has_won()
+}
 
-  // The last hinted move may itself have ended the day.
-  if not game.warren.is_dusk() {
-    expect game.say("hint").contains("Touch nothing") and game.say("audit").contains("APPROVED")
-  }
+test "following the hints wins seed 582 on level 5" {
+  set_time_limit(120s)
+  var game = Session.new(582, :flint)
+  game.follow_hints()
+  expect game.has_won()
+}
 
+// The kept plan would win here, but only with a trail that nobody can ask for.
+test "hints drop a plan whose words have come to mean other moves" {
+  setup = Setup { ..corridor([0, 0], 8), residents: [Rabbits { grown: 3, kits: 1 }, Rabbits {}] }
+  start = Warren.new(setup)
+  solution = solver.solve(start, 4) else panic("no win was found")
+  plan = waits(3)
+    + [:lure_to(1, Rabbits { grown: 1, kits: 1 }), :lure_from(1, Rabbits { grown: 1 }), :walk(1)]
+
+  dealt = Puzzle { sites: square[..2], start, solution }
+  var game = Session { seed: 1, level: :topsoil, puzzle: dealt, warren: start, plan }
+  game.follow_hints()
   expect game.has_won()
 }
 
