@@ -1,5 +1,6 @@
 // The rules of the game: the warren, the census form, the bell and the audit. Chambers are known by
 // their positions in a list. Nothing here is random, so a copy of a warren predicts the original.
+part rulebook
 
 pub const turns_per_bell = 4
 pub const hat_capacity = 3
@@ -82,43 +83,17 @@ pub type Warren {
   pub readonly turn: Size = 0,
 }
   claim @here < @chambers.size
+  claim is_well_dug(@tunnels, @chambers.size)
   claim @hat.grown + @hat.kits <= 3
   claim every method { keeps_ink(old @chambers, @chambers) }
   claim every method { @total() >= old @total() }
 
-spec fn keeps_ink(before: [Chamber], after: [Chamber]) -> Bool {
-  before.size == after.size and every at in 0..before.size {
-    before[at].written is none or after[at].written == before[at].written
-  }
-}
-
-pub spec fn is_true(chamber: Chamber) -> Bool {
-  chamber.written is some(figure) and figure == chamber.rabbits.grown + chamber.rabbits.kits
-}
-
-spec fn Warren.total(self) -> Int { population(@chambers) + @hat.grown + @hat.kits }
-
-spec fn population(chambers: [Chamber]) -> Int {
-  chambers.sum(chamber => chamber.rabbits.grown + chamber.rabbits.kits)
-}
-
-// The breeding rule as the player is told it.
-spec fn kits_due(chambers: [Chamber], tunnels: [Tunnel], at: Int) -> Int {
-  from_pairs = if chambers[at].aunt is :awake { 0 } else { chambers[at].rabbits.grown / 2 }
-  from_pairs + tunnels.count(tunnel => {
-    tunnel.to == at
-      and tunnel.passage is :sweethearts
-      and has_grown(chambers, tunnel.from)
-      and has_grown(chambers, tunnel.to)
-  })
-}
-
-spec fn has_grown(chambers: [Chamber], at: Int) -> Bool {
-  chambers.get(at) is some(chamber) and chamber.rabbits.grown >= 1
-}
-
 pub fn Warren.new(setup: Setup) -> Warren {
   require setup.residents.size > 0
+  require every at, tunnel in setup.tunnels {
+    max(tunnel.from, tunnel.to) < setup.residents.size
+      and every other in 0..at { not setup.tunnels[other].joins(tunnel.from, tunnel.to) }
+  }
 
   // Only the chamber that you start in has a figure, and it's true.
   claim result.here == 0 and result.chambers.size == setup.residents.size
@@ -188,6 +163,7 @@ pub fn Warren.is_courting(self, tunnel: Tunnel) -> Bool {
 
 // Takes one turn. Returns each chamber's new kits if the bell rang at the end of it.
 pub fn Warren.act(edit self, action: Action) -> List<Size>? {
+  claim succeeds == (old self).allows(action)
   claim if fails { identical(self, old self) } else { @turn == old @turn + 1 }
 
   // Walking in fills a blank with the number of rabbits that were there, and nothing else does.
