@@ -82,3 +82,93 @@ spec fn Warren.allows(self, action: Action) -> Bool {
     :gong => @has_gong and any at in 0..@chambers.size { @hears_gong(at) }
   }
 }
+
+// The rest describe the warren once an allowed move is made, and before any bell.
+
+spec data Herd { grown: Int, kits: Int }
+
+spec fn with_party(rabbits: Rabbits, times: Int, party: Rabbits) -> Herd {
+  Herd { grown: rabbits.grown + times * party.grown, kits: rabbits.kits + times * party.kits }
+}
+
+spec fn Warren.herd_after(self, action: Action, at: Int) -> Herd {
+  rabbits = @chambers.get(at)?.rabbits else Rabbits {}
+  Rabbits { grown, kits } = rabbits
+  match action {
+    :pick_up(party) | :lure_to(_, party) if at == @here => with_party(rabbits, -1, party)
+    :put_down(party) | :lure_from(_, party) if at == @here => with_party(rabbits, 1, party)
+    :lure_to(to, party) if at == to => with_party(rabbits, 1, party)
+    :lure_from(from, party) if at == from => with_party(rabbits, -1, party)
+    :gong if at == @here => Herd {
+      grown: grown + range_list(0, @chambers.size).count(from => @sends_grown(from)),
+      kits: kits + range_list(0, @chambers.size).count(from => @sends_kit(from)),
+    }
+    :gong if @sends_grown(at) => Herd { grown: grown - 1, kits }
+    :gong if @sends_kit(at) => Herd { grown, kits: kits - 1 }
+    else => Herd { grown, kits }
+  }
+}
+
+spec fn Warren.sends_grown(self, at: Int) -> Bool { @hears_gong(at) and has_grown(@chambers, at) }
+
+spec fn Warren.sends_kit(self, at: Int) -> Bool { @hears_gong(at) and not has_grown(@chambers, at) }
+
+spec fn Warren.hat_after(self, action: Action) -> Herd {
+  match action {
+    :pick_up(party) => with_party(@hat, 1, party)
+    :put_down(party) => with_party(@hat, -1, party)
+    else => Herd { grown: @hat.grown, kits: @hat.kits }
+  }
+}
+
+spec fn Warren.aunt_after(self, action: Action, at: Int) -> Aunt {
+  match action {
+    :wake if at == @here => :awake
+    :hush if at == @here => :asleep
+    else => @chambers.get(at)?.aunt else :absent
+  }
+}
+
+spec fn Warren.passage_after(self, action: Action, tunnel: Tunnel) -> Passage {
+  if action is :collapse(to) and connects(tunnel, @here, to) { :collapsed } else { tunnel.passage }
+}
+
+// The breeding rule again, for the bell that ends this move's turn.
+spec fn Warren.litter_after(self, action: Action, at: Int) -> Int {
+  from_pairs = if @aunt_after(action, at) is :awake { 0 } else { @herd_after(action, at).grown / 2 }
+  from_pairs + @tunnels.count(tunnel => {
+    tunnel.to == at
+      and @passage_after(action, tunnel) is :sweethearts
+      and @herd_after(action, tunnel.from).grown >= 1
+      and @herd_after(action, tunnel.to).grown >= 1
+  })
+}
+
+spec fn holds(rabbits: Rabbits, herd: Herd) -> Bool {
+  rabbits.grown == herd.grown and rabbits.kits == herd.kits
+}
+
+// At a bell the kits grow up, and the litter takes their place.
+spec fn after_bell(herd: Herd, litter: Int) -> Herd {
+  Herd { grown: herd.grown + herd.kits, kits: litter }
+}
+
+// What a move does to everything but the rabbits, the form and the clock.
+spec fn has_other_effects(before: Warren, action: Action, after: Warren) -> Bool {
+  eaten = if action is :lure_to(_, party) | :lure_from(_, party) {
+    party.grown + party.kits
+  } else {
+    0
+  }
+
+  after.here == (if action is :walk(to) { to } else { before.here })
+    and after.carrots == before.carrots - eaten
+    and after.has_gong == before.has_gong
+    and (every at, chamber in after.chambers { chamber.aunt == before.aunt_after(action, at) })
+    and after.tunnels.size == before.tunnels.size
+    and every at, tunnel in before.tunnels {
+      after.tunnels[at].from == tunnel.from
+        and after.tunnels[at].to == tunnel.to
+        and after.tunnels[at].passage == before.passage_after(action, tunnel)
+    }
+}

@@ -194,6 +194,24 @@ pub fn Warren.act(edit self, action: Action) -> List<Size>? {
     }
   }
 
+  // Every move leaves just these rabbits in each chamber and in the hat. The bell comes after it.
+  claim if succeeds and result is none {
+    holds(@hat, (old self).hat_after(action)) and every at, chamber in @chambers {
+      holds(chamber.rabbits, (old self).herd_after(action, at))
+    }
+  }
+
+  claim if succeeds and result is some(litters) {
+    holds(@hat, after_bell((old self).hat_after(action), 0))
+      and litters.size == @chambers.size
+      and every at, chamber in @chambers {
+        litters[at] == (old self).litter_after(action, at)
+          and holds(chamber.rabbits, after_bell((old self).herd_after(action, at), litters[at]))
+      }
+  }
+
+  claim if succeeds { has_other_effects(old self, action, self) }
+
   if @is_dusk() { fail Refusal.after_dusk }
   match action {
     :walk(to) => @walk(to)
@@ -206,6 +224,13 @@ pub fn Warren.act(edit self, action: Action) -> List<Size>? {
     :hush => @hush_aunt()
     :collapse(toward) => @collapse(toward)
     :gong => @sound_gong()
+  }
+
+  prove has_other_effects(old self, action, self)
+  prove holds(@hat, (old self).hat_after(action))
+  prove every at, chamber in @chambers { holds(chamber.rabbits, (old self).herd_after(action, at)) }
+  prove every at in 0..@chambers.size {
+    kits_due(@chambers, @tunnels, at) == (old self).litter_after(action, at)
   }
 
   @pass_turn()
@@ -277,9 +302,31 @@ pub fn Warren.answers_gong(self, at: Size) -> Bool {
 }
 
 fn Warren.sound_gong(edit self) {
+  claim @total() == old @total()
+  claim if succeeds {
+    every at, chamber in @chambers { holds(chamber.rabbits, (old self).herd_after(:gong, at)) }
+  }
+
   if not @has_gong { fail Refusal.no_gong }
   if not any at in 0..@chambers.size { @answers_gong(at) } { fail Refusal.nobody_to_move }
   for at in 0..@chambers.size {
+    invariant every other in 0..@chambers.size {
+      if other != @here {
+        if other < at {
+          holds(@chambers[other].rabbits, (old self).herd_after(:gong, other))
+        } else {
+          @chambers[other].rabbits == (old @chambers)[other].rabbits
+        }
+      }
+    }
+
+    invariant @chambers[@here].rabbits.grown
+      == (old @chambers)[@here].rabbits.grown
+        + range_list(0, at).count(from => (old self).sends_grown(from))
+    invariant @chambers[@here].rabbits.kits
+      == (old @chambers)[@here].rabbits.kits
+        + range_list(0, at).count(from => (old self).sends_kit(from))
+
     if @answers_gong(at) { @move_rabbits(at, @here, @chambers[at].rabbits.eldest(1)) }
   }
 }
@@ -292,6 +339,7 @@ fn Warren.pass_turn(edit self) -> List<Size>? {
 
 // Kits that grow up at this bell are too late to court at it.
 fn Warren.ring_bell(edit self) -> List<Size> {
+  claim @hat.grown == old @hat.grown + old @hat.kits and @hat.kits == 0
   claim result.size == @chambers.size and @total() == old @total() + result.sum()
   claim every at, chamber in old @chambers {
     result[at] == kits_due(old @chambers, @tunnels, at)
