@@ -15,6 +15,18 @@ pub type Command =
   | play(Text)
 
 pub fn parse(line: Str) -> Command {
+  spec typed = line.trim().lower_ascii()
+
+  // Nothing but these words starts a fresh form.
+  claim (result is :retry) == (typed is "retry" | "restart")
+  claim (result is :next) == (typed == "next")
+
+  // These are never taken for moves.
+  claim if typed.cut(' ').0 is "look" | "think" | "ask" | "help"
+      or typed is "hint" | "rules" | "solution" {
+    result is not :play(_)
+  }
+
   text = line.trim().lower_ascii()
   (verb, rest) = text.cut(' ')
   if verb == "think" { return :think(rest else "") }

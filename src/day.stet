@@ -3,17 +3,23 @@ import ./commands
 import ./orders { Order }
 import ./puzzle { Site }
 import ./story
-import ./warren { Warren }
+import ./warren { Warren, can_follow }
 
 pub data Played { warren: Warren, events: List<Text> }
 
 // Works on a copy, so a line with one bad order can be thrown away whole, as can a daydream.
 pub fn play(start: Warren, sites: [Site], orders: [Order]) -> Played {
+  claim if succeeds { can_follow(start, result.warren) }
+
   var warren = copy start, events = List<Text>()
   for order in orders {
+    invariant can_follow(start, warren)
+
     (action, times) = order.resolve(sites, warren)
     if action == :wait { events.push("You wait, and look official.") }
     for _ in 0..times {
+      invariant can_follow(start, warren)
+
       before = copy warren
       litters = warren.act(action)
       if story.action(sites, before, action) is some(event) { events.push(event) }
@@ -36,7 +42,7 @@ pub fn after_line(start: Warren, sites: [Site], line: Str) -> Warren? {
 
 // The warren that the Auditor approves, if typing these lines plays the day out to a win.
 pub fn won_by_typing(start: Warren, sites: [Site], lines: [Text]) -> Warren? {
-  claim if result is some(dusk) { dusk.turn >= dusk.dusk and dusk.passes_audit() }
+  claim if result is some(dusk) { dusk.is_approved() }
 
   var warren = copy start
   for line in lines { warren = try after_line(warren, sites, line) }

@@ -8,6 +8,25 @@ spec fn keeps_ink(before: [Chamber], after: [Chamber]) -> Bool {
   }
 }
 
+// What holds between a warren and the same warren later in the day, whatever was done meanwhile.
+pub spec fn can_follow(before: Warren, after: Warren) -> Bool {
+  keeps_ink(before.chambers, after.chambers)
+    and after.total() >= before.total()
+    and (after.total() == before.total() or after.bells_rung() > before.bells_rung())
+    and after.turn >= before.turn
+    and after.dusk == before.dusk
+    and after.checks_hat == before.checks_hat
+}
+
+spec fn Warren.bells_rung(self) -> Int { min(@turn, @dusk - 1) / 4 }
+
+// It's dusk, every figure is written and true, and the hat is empty if the Auditor looks.
+pub spec fn Warren.is_approved(self) -> Bool {
+  @turn >= @dusk
+    and (every chamber in @chambers { is_true(chamber) })
+    and (not @checks_hat or @hat.grown + @hat.kits == 0)
+}
+
 pub spec fn is_true(chamber: Chamber) -> Bool {
   chamber.written is some(figure) and figure == chamber.rabbits.grown + chamber.rabbits.kits
 }

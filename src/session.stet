@@ -10,7 +10,7 @@ import ./puzzle { Puzzle }
 import ./residents
 import ./solver
 import ./story
-import ./warren { Action, Refusal, Warren }
+import ./warren { Action, Refusal, Warren, can_follow }
 
 const page_width = 79.0
 
@@ -29,6 +29,12 @@ pub type Session {
   pub readonly is_over: Bool = false,
 }
   claim @puzzle.ends_perfectly()
+  claim can_follow(@puzzle.start, @warren)
+  // The only way to another warren is one level down, after an audit that was passed at dusk.
+  claim every method {
+    (@level == old @level and @puzzle == old @puzzle)
+      or ((old @warren).is_approved() and Int(@level) == Int(old @level) + 1)
+  }
 
 pub fn Session.new(seed: Int, level: Level) -> Session {
   dealt = puzzle.generate(seed, level)
@@ -38,6 +44,23 @@ pub fn Session.new(seed: Int, level: Level) -> Session {
 pub fn Session.opening(self) -> List<Text> { page(manual.opening) + [""] + @arrival() }
 
 pub fn Session.respond(edit self, line: Str) -> List<Text> {
+  spec command = commands.parse(line)
+
+  // No line rewrites a figure or loses a rabbit, unless it starts a fresh form.
+  claim if command is :retry {
+    @warren == old @puzzle.start and @level == old @level
+  } else if command is :next and (old @warren).is_approved() and old @level != :bedrock {
+    @warren == @puzzle.start and Int(@level) == Int(old @level) + 1
+  } else {
+    can_follow(old @warren, @warren) and @level == old @level
+  }
+
+  // Only a line of moves that's carried out whole takes any time.
+  claim if command is not (:retry | :next)
+      and day.after_line(old @warren, old @puzzle.sites, line) is none {
+    @warren == old @warren
+  }
+
   // A line does just what it did when the solution or the hint was checked.
   claim if day.after_line(old @warren, old @puzzle.sites, line) is some(after) { @warren == after }
 
@@ -52,8 +75,25 @@ pub fn Session.respond(edit self, line: Str) -> List<Text> {
 }
 
 fn Session.obey(edit self, command: Command) -> List<Text> {
+  spec was_approved = (old @warren).is_approved()
+
   // Looking, thinking and making mistakes cost no time, and change nothing in the warren.
   claim if fails or command is not (:play(_) | :retry | :next) { identical(@warren, old @warren) }
+  claim if command is not :next { @level == old @level and @puzzle == old @puzzle }
+  claim if command is :retry { succeeds and @warren == old @puzzle.start }
+  claim if command is :next and was_approved and old @level != :bedrock {
+    succeeds and @warren == @puzzle.start and Int(@level) == Int(old @level) + 1
+  } else if command is :next {
+    @warren == old @warren and @level == old @level
+  }
+
+  claim if command is :play(_) { can_follow(old @warren, @warren) }
+
+  // The game ends only when the player quits, or hands in the deepest level's approved form.
+  claim if not old @is_over {
+    @is_over == (command is :quit or (command is :next and was_approved and old @level == :bedrock))
+  }
+
   claim if command is :solution { succeeds and result[1..] == orders.listing(@puzzle.solution) }
 
   match command {

@@ -53,6 +53,16 @@ test "a failed audit closes the stairs, and retry brings back the same warren" {
   expect game == Session.new(1, :topsoil)
 }
 
+test "figures that agree before dusk don't open the stairs" {
+  dealt = Puzzle { sites: square[..2], start: Warren.new(corridor([1, 1])), solution: [:walk(1)] }
+  var game = Session { seed: 1, level: :topsoil, warren: dealt.start, plan: [], puzzle: dealt }
+  _ = game.say("go b, wait 10")
+  expect game.warren.passes_audit() and game.say("next").contains("The stairs are closed")
+  _ = game.say("wait")
+  _ = game.say("next")
+  expect game == Session.new(1, :roots)
+}
+
 test "a line with a mistake in it does nothing at all" {
   var game = Session.new(1, :topsoil)
   line = each("take 1, juggle", "take 1, wake", "wait, go a", "wait 13")

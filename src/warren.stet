@@ -211,6 +211,7 @@ pub fn Warren.act(edit self, action: Action) -> List<Size>? {
   }
 
   claim if succeeds { has_other_effects(old self, action, self) }
+  claim can_follow(old self, self)
 
   if @is_dusk() { fail Refusal.after_dusk }
   match action {
