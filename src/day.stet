@@ -3,7 +3,7 @@ import ./commands
 import ./orders { Order }
 import ./puzzle { Site }
 import ./story
-import ./warren { Warren, can_follow }
+import ./warren { Warren, can_follow, warning_is_final }
 
 pub data Played { warren: Warren, events: List<Text> }
 
@@ -42,9 +42,17 @@ pub fn after_line(start: Warren, sites: [Site], line: Str) -> Warren? {
 
 // The warren that the Auditor approves, if typing these lines plays the day out to a win.
 pub fn won_by_typing(start: Warren, sites: [Site], lines: [Text]) -> Warren? {
-  claim if result is some(dusk) { dusk.is_approved() }
+  claim if result is some(dusk) { dusk.is_approved() and can_follow(start, dusk) }
 
   var warren = copy start
   for line in lines { warren = try after_line(warren, sites, line) }
   if warren.is_dusk() and warren.passes_audit() { warren } else { none }
+}
+
+// After the warning that the day can't be won, no lines at all win it.
+pub proof fn warning_is_true(start: Warren, sites: [Site], lines: [Text]) {
+  require start.lost_cause() is not none
+  claim won_by_typing(start, sites, lines) is none
+
+  if won_by_typing(start, sites, lines) is some(dusk) { warning_is_final(start, dusk) }
 }

@@ -16,6 +16,7 @@ pub spec fn can_follow(before: Warren, after: Warren) -> Bool {
     and after.turn >= before.turn
     and after.dusk == before.dusk
     and after.checks_hat == before.checks_hat
+    and (after.is_lost() or not before.is_lost())
 }
 
 spec fn Warren.bells_rung(self) -> Int { min(@turn, @dusk - 1) / 4 }
@@ -25,6 +26,39 @@ pub spec fn Warren.is_approved(self) -> Bool {
   @turn >= @dusk
     and (every chamber in @chambers { is_true(chamber) })
     and (not @checks_hat or @hat.grown + @hat.kits == 0)
+}
+
+// The reasons for giving up. No move undoes one, and no warren that has one passes the audit.
+pub spec fn Warren.is_lost(self) -> Bool {
+  opaque
+
+  @is_overfull() or @is_out_of_time() or @is_sealed_off()
+}
+
+spec fn Warren.is_overfull(self) -> Bool {
+  (every chamber in @chambers { chamber.written is not none })
+    and @total() > ink_total(@chambers) + (if @checks_hat { 0 } else { 3 })
+}
+
+spec fn ink_total(chambers: [Chamber]) -> Int { chambers.sum(chamber => chamber.written else 0) }
+
+spec fn Warren.is_out_of_time(self) -> Bool { blank_count(@chambers) > @dusk - @turn }
+
+spec fn blank_count(chambers: [Chamber]) -> Int {
+  chambers.count(chamber => chamber.written is none)
+}
+
+spec fn Warren.is_sealed_off(self) -> Bool {
+  any region: List<Size> { @is_shut_in(region) }
+}
+
+// The census taker is in these chambers, no open tunnel leaves them, and there's a blank elsewhere.
+spec fn Warren.is_shut_in(self, region: [Size]) -> Bool {
+  region.has(@here)
+    and (every tunnel in @tunnels {
+      tunnel.passage is :collapsed or region.has(tunnel.from) == region.has(tunnel.to)
+    })
+    and any at, chamber in @chambers { chamber.written is none and not region.has(at) }
 }
 
 pub spec fn is_true(chamber: Chamber) -> Bool {

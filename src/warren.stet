@@ -1,6 +1,6 @@
 // The rules of the game: the warren, the census form, the bell and the audit. Chambers are known by
 // their positions in a list. Nothing here is random, so a copy of a warren predicts the original.
-part rulebook
+part rulebook, lost_causes
 
 pub const turns_per_bell = 4
 pub const hat_capacity = 3
@@ -83,6 +83,7 @@ pub type Warren {
   pub readonly turn: Size = 0,
 }
   claim @here < @chambers.size
+  claim @turn <= @dusk
   claim is_well_dug(@tunnels, @chambers.size)
   claim @hat.grown + @hat.kits <= 3
   claim every method { keeps_ink(old @chambers, @chambers) }
@@ -135,6 +136,8 @@ fn Warren.is_open(self, a: Size, b: Size) -> Bool {
 
 // The chambers that an open tunnel joins to this one.
 pub fn Warren.neighbors(self, chamber: Size) -> List<Size> {
+  claim every at in 0..@chambers.size { result.has(at) == has_way(@tunnels, chamber, at) }
+
   var neighbors = List<Size>()
   for at in 0..@chambers.size {
     if @is_open(chamber, at) { neighbors.push(at) }
@@ -211,7 +214,9 @@ pub fn Warren.act(edit self, action: Action) -> List<Size>? {
   }
 
   claim if succeeds { has_other_effects(old self, action, self) }
-  claim can_follow(old self, self)
+  claim can_follow(old self, self) by {
+    if succeeds { stays_lost(old self, action, self) }
+  }
 
   if @is_dusk() { fail Refusal.after_dusk }
   match action {
@@ -333,6 +338,8 @@ fn Warren.sound_gong(edit self) {
 }
 
 fn Warren.pass_turn(edit self) -> List<Size>? {
+  require @turn < @dusk
+
   is_bell_due = @turns_to_bell() == 1
   @turn += 1
   if is_bell_due { @ring_bell() } else { none }
@@ -373,6 +380,13 @@ pub type LostCause = too_many_rabbits | too_little_time | sealed_off
 
 // Says why the audit can no longer be passed, if that's plain. A game can also be lost subtly.
 pub fn Warren.lost_cause(self) -> LostCause? {
+  claim match result {
+    some(:too_many_rabbits) => @is_overfull()
+    some(:too_little_time) => @is_out_of_time()
+    some(:sealed_off) => @is_sealed_off()
+    none => true
+  }
+
   blanks = @blanks()
   if blanks > @turns_left() { return :too_little_time }
   if blanks > 0 {
@@ -390,12 +404,31 @@ pub fn Warren.rabbit_total(self) -> Int {
 pub fn Warren.written_total(self) -> Int { @chambers.sum(chamber => chamber.written else 0) }
 
 fn Warren.has_sealed_blank(self) -> Bool {
+  claim if result { @is_sealed_off() }
+
   if @tunnels.all(tunnel => tunnel.passage != :collapsed) { return false }
   var reached: List<Size> = [@here], explored = 0
   while explored < reached.size {
-    for neighbor in @neighbors(reached[explored]) { reached.push_unique(neighbor) }
+    invariant reached.has(@here) and 0 <= explored <= reached.size
+    invariant every at in 0..explored {
+      every to in 0..@chambers.size {
+        if has_way(@tunnels, reached[at], to) { reached.has(to) }
+      }
+    }
+
+    spec before = reached
+    neighbors = @neighbors(reached[explored])
+    for index, neighbor in neighbors {
+      invariant before.is_prefix_of(reached)
+      invariant every done in neighbors[..index] { reached.has(done) }
+
+      reached.push_unique(neighbor)
+    }
+
     explored += 1
   }
 
-  reached.count(at => @chambers[at].written is none) < @blanks()
+  is_sealed = any at, chamber in @chambers { chamber.written is none and not reached.has(at) }
+  prove if is_sealed { @is_shut_in(reached) }
+  is_sealed
 }
