@@ -7,6 +7,9 @@ fn check_puzzle(seed: Int, level: Level) {
   expect start.tunnels.all(tunnel => sites[tunnel.from].cell.is_beside(sites[tunnel.to].cell))
   expect start.chambers.count(chamber => chamber.aunt == :asleep) == level.aunts
   expect start.tunnels.count(tunnel => tunnel.passage == :sweethearts) == level.sweethearts
+  expect start.dusk == level.dusk and start.turn == 0 and start.hat == Rabbits {}
+  expect start.checks_hat == (level.number() >= 4) and start.has_gong == (level.number() >= 5)
+  expect solution.count(move => move != :wait) <= level.dusk - 2
 
   var warren = copy start
   for move in solution { _ = warren.act(move) }

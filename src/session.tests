@@ -1,5 +1,5 @@
 import ./samples { corridor, square, waits }
-import ./warren { Rabbits, Setup }
+import ./warren { LostCause, Rabbits, Setup }
 
 fn Session.say(edit self, line: Str) -> Text { @respond(line).join(" ") }
 
@@ -101,7 +101,7 @@ test "following the hints wins seed 582 on level 5" {
 // The kept plan would win here, but only with a trail that nobody can ask for.
 test "hints drop a plan whose words have come to mean other moves" {
   setup = Setup { ..corridor([0, 0], 8), residents: [Rabbits { grown: 3, kits: 1 }, Rabbits {}] }
-  start = Warren.new(setup)
+  start = Warren.new(Setup { ..setup, checks_hat: true })
   solution = solver.solve(start, 4) else panic("no win was found")
   plan = waits(3)
     + [:lure_to(1, Rabbits { grown: 1, kits: 1 }), :lure_from(1, Rabbits { grown: 1 }), :walk(1)]
@@ -132,6 +132,54 @@ test "an adventurer's habits get an answer" {
   expect game.say("undo").contains("cannot be corrected")
   expect game.say("help lure") == game.say("help")
   expect game.say("Look around") == game.say("")
+}
+
+const detours: List<Text> = [
+  "wait", "wait 3", "take", "drop all", "wake", "hush", "gong", "go @", "lure 1 to @",
+  "lure all from @", "collapse @",
+]
+
+// The deeper levels are too slow to deal for each run, and add no cause of their own.
+const dealt_games: List<Session> = [
+  Session.new(1, :topsoil),
+  Session.new(2, :roots),
+  Session.new(3, :clay),
+]
+
+// Follows the solution for a while, so that some days are nearly won, and then strays from it.
+test "the advice fits the warren, both after a move and in thought" (
+  kept: u8,
+  picks: List<(u8, u8)>,
+) {
+  for dealt in dealt_games {
+    var game = copy dealt
+    solution = orders.spell_plan(game.puzzle.solution)
+    for line in solution[..Int(kept) % solution.size] { game.check_advice(line) }
+    for (detour, way) in picks {
+      ways = game.warren.neighbors(game.warren.here)
+      toward = if ways.is_empty() { 0 } else { ways[Int(way) % ways.size] }
+      game.check_advice(detours[Int(detour) % detours.size].replace("@", "{map.letter(toward)}"))
+    }
+  }
+}
+
+fn Session.check_advice(edit self, line: Str) {
+  turn = @warren.turn
+  thought = @say("think {line}")
+  reply = @say(line)
+  if @warren.turn == turn or @warren.is_dusk() { return }
+
+  for cause in LostCause.all {
+    warning = story.lost_cause(cause)
+    expect reply.contains(warning) == (@warren.lost_cause() == cause)
+    expect thought.contains(warning) == reply.contains(warning)
+  }
+
+  var idler = copy self
+  is_approved = idler.say("audit").contains("APPROVED")
+  expect reply.contains("Touch nothing") == is_approved
+  expect thought.contains("That would pass") == is_approved
+  expect not (is_approved and reply.contains("RETRY"))
 }
 
 table Word | text: Str {

@@ -136,6 +136,8 @@ pub fn audit_table(sites: [Site], warren: Warren) -> List<Text> {
 }
 
 pub fn verdict(warren: Warren) -> Text {
+  claim result.ends_with(if warren.passes_audit() { "APPROVED." } else { "REJECTED." })
+
   hat = if warren.hat.count() == 0 {
     if warren.checks_hat { "The hat is lifted, and holds only you. " } else { "" }
   } else if warren.checks_hat {

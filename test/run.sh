@@ -9,7 +9,7 @@ grep -q REJECTED lost
 printf 'help\naudit\nquit\n' | "$PROGRAM" --seed 1 | diff lost -
 
 # The printed solutions, typed in one after another, reach the ending.
-for seed in ${SEEDS:--1 2027 9223372036854775807}; do
+for seed in ${SEEDS:--1 582 2027 9223372036854775807}; do
   : > moves
   for level in 1 2 3 4 5 6; do
     echo solution | "$PROGRAM" --seed "$seed" --level $level | sed '1,/these lines pass/d' >> moves
