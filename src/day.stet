@@ -13,13 +13,9 @@ pub fn play(start: Warren, sites: [Site], orders: [Order]) -> Played {
 
   var warren = copy start, events = List<Text>()
   for order in orders {
-    invariant can_follow(start, warren)
-
     (action, times) = order.resolve(sites, warren)
     if action == :wait { events.push("You wait, and look official.") }
     for _ in 0..times {
-      invariant can_follow(start, warren)
-
       before = copy warren
       litters = warren.act(action)
       if story.action(sites, before, action) is some(event) { events.push(event) }

@@ -6,19 +6,12 @@ pub proof fn warning_is_final(now: Warren, later: Warren) {
   require now.lost_cause() is not none, can_follow(now, later)
   claim not later.is_approved()
 
-  prove now.is_lost()
-
   lost_fails_audit(later)
 }
 
 proof fn lost_fails_audit(warren: Warren) {
   require warren.is_lost()
   claim not warren.is_approved()
-
-  if warren.is_approved() {
-    prove ink_total(warren.chambers) == population(warren.chambers)
-    prove blank_count(warren.chambers) == 0
-  }
 }
 
 // A move fills at most the blank that it walks into, and opens no tunnel.
@@ -33,12 +26,15 @@ proof fn stays_lost(before: Warren, action: Action, after: Warren) {
 
   claim if before.is_lost() { after.is_lost() }
 
+  // A full form can't gain any ink, and the rabbits never get fewer.
   if before.is_overfull() {
     prove ink_total(after.chambers) == ink_total(before.chambers)
-    prove after.is_overfull()
   }
 
+  // The blanks can't run out faster than the turns.
   prove blank_count(after.chambers) >= blank_count(before.chambers) - 1
+
+  // Whatever shut the census taker in still does.
   prove every region: List<Size> {
     if before.is_shut_in(region) { after.is_shut_in(region) }
   }

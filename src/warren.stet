@@ -409,17 +409,14 @@ fn Warren.has_sealed_blank(self) -> Bool {
   if @tunnels.all(tunnel => tunnel.passage != :collapsed) { return false }
   var reached: List<Size> = [@here], explored = 0
   while explored < reached.size {
-    invariant reached.has(@here) and 0 <= explored <= reached.size
     invariant every at in 0..explored {
       every to in 0..@chambers.size {
         if has_way(@tunnels, reached[at], to) { reached.has(to) }
       }
     }
 
-    spec before = reached
     neighbors = @neighbors(reached[explored])
     for index, neighbor in neighbors {
-      invariant before.is_prefix_of(reached)
       invariant every done in neighbors[..index] { reached.has(done) }
 
       reached.push_unique(neighbor)
