@@ -12,11 +12,14 @@
    changes it afterward.
 2. **No rabbit is harmed or lost.** My tools only move rabbits, and the total only grows by births.
 3. **I can predict the breeding.** Kits come only at the bell, by the rule that the game states.
-4. **Every warren can be won.** Whatever the seed, some moves bring it into perfect agreement by dusk.
+4. **Every warren can be won.** Whatever the seed, the lines that `solution` prints bring it into
+   perfect agreement at dusk when I type them. A hint, typed as it's worded, leaves a win open.
 5. **Looking and thinking cost no time.** Nor does a typing mistake, or a move that's refused.
 6. **The audit is fair.** I pass just when every chamber has a figure and holds that many rabbits,
    and my hat is empty if the Auditor looks under it.
 7. **My hat holds three rabbits at most.**
+8. **I go deeper only by winning.** `next` needs an audit that was passed at dusk.
+9. **I'm never told to give up on a day that I could still win.**
 
 ## Other rules
 - Every move takes one turn. The bell rings after the turn's move, so a chamber that's entered on
@@ -27,10 +30,12 @@
 - The map shows the true numbers of every chamber, even one that hasn't been entered.
 - A chamber that's never entered fails the audit.
 - A carrot trail runs along one open tunnel, to or from your chamber, and costs a carrot a rabbit.
+- A count takes grown rabbits first, unless it asks for kits. So one move can't take a kit along with
+  only some of the grown rabbits.
 - The gong, from level 5, draws one rabbit from each neighboring chamber, a grown one if it can.
 - A collapsed tunnel stays shut, even if that makes the day impossible to win.
 - A line of several moves is carried out whole or not at all. One that would run past dusk is refused.
 - A warren comes with three more carrots than its solution eats, and at least two turns that the
   solution spends waiting.
-- There's no undo. `retry` restarts the same warren, as often as you like. `next` needs a passed audit.
+- There's no undo. `retry` restarts the same warren, as often as you like.
 - Nothing is saved. `quit` prints the seed and the level, and the end of the input also ends the game.

@@ -15,28 +15,53 @@ as it would be, and `hint` suggests a move. This line wins the first level of `-
     lure 1 to B, wait 2, take 1, drop 1, wait 3, go B, go A, go C, go D, audit
 
 ## What's proved
+About each move:
+- It's accepted just when the rules allow it. Then it takes one turn, and otherwise changes nothing.
+- It leaves just the grown rabbits and kits that the rules say in every chamber and in the hat, and
+  does just what they say to the carrots, the aunts, the tunnels and where you stand.
 - A figure is the number of rabbits that were in the chamber when you first entered, and no move
   changes it.
 - No move loses a rabbit. The total changes only by the kits that are born at a bell.
-- The bell rings every fourth turn before dusk, and gives each chamber just the kits that the
-  breeding rule says.
-- A move takes one turn, and one that's refused changes nothing. Nor does looking, thinking, asking
-  or getting a hint change the warren.
-- The audit passes just when every figure is written and true, and the hat is empty if it's checked.
+- The bell rings every fourth turn before dusk, after that turn's move, and gives each chamber just
+  the kits that the breeding rule says.
 - The hat never holds more than three.
 
+About each line that you type:
+- It keeps every figure, loses no rabbit, and adds none unless a bell rings. The exceptions start a
+  fresh form: `retry` brings back the same warren at dawn, and `next` may deal a new one.
+- `next` goes one level deeper, or from the deepest ends the game, just when it's dusk and the audit
+  is passed. No other line changes the level.
+- Looking, thinking, asking and getting a hint don't change the warren. Nor does a line that has a
+  mistake or a refused move anywhere in it.
+
+About the end of the day:
+- The audit passes just when every figure is written and true, and the hat is empty if it's checked.
+  The verdict is APPROVED if so, and REJECTED if not.
+- When the game finds that a day can't be won, the reason that it finds is true, and no lines of
+  moves can win that day.
+
+The proofs are about calls that return, so they don't rule out a crash. They stop at the moves that
+a line is read as, and at the numbers behind the text.
+
 ## What's checked as it runs
-- Before a warren is dealt, its solution is played through, and has to leave every figure true and
-  the hat empty. That the search for such a warren ends is only tested. It takes about a second at
-  worst on the deepest level, among the seeds that were timed.
-- A hint is the first step of a plan that has just been played through to a win. The search can miss
-  a win, and then says that it can't see one.
+- Before a warren is dealt, the lines that `solution` prints are read and played as yours would be,
+  and have to leave every figure true at dusk and the hat empty. It's proved that no warren is dealt
+  without passing this check, and that typing a line does what it did there.
+- A hinted move is the first step of a plan whose words have just been read and played to a win in
+  the same way. The search can miss a win, and then says that it can't see one.
+- A warren's tunnels end in its chambers, and no two chambers are joined twice.
 
 ## What's only tested
-Which moves are allowed, where each tool sends the rabbits, that a tool acts before the bell of the
-same turn, how typed words become commands, the map and all other text, and the warning that a day
-can no longer be won.
+- That the search for a warren ends. It takes about a second at worst on the deepest level, among
+  the seeds that were timed.
+- That each level has its own chambers, turns and tools, and that the hat is lifted from level 4.
+- Which moves your words mean, and that a line's moves are made in order.
+- That a lost day is noticed, and that the warning is printed just then. Only plain losses are noticed.
+- The forecasts: the map's numbers for dusk, what `think` shows, and "Touch nothing, and you'll pass".
+- The map and all other text, including the sentence that a hint is put in and which reason a
+  refusal gives, and reading and printing lines.
 
 ## The code
-src/warren.stet has the rules. src/solver.stet searches for wins, and src/puzzle.stet uses it to deal
-warrens. src/session.stet answers each line, and only src/main.stet reads or prints.
+src/warren.stet has the rules. src/rulebook.stet states them again for the claims, and
+src/lost_causes.stet proves the warning. src/solver.stet searches for wins, and src/puzzle.stet uses
+it to deal warrens. src/session.stet answers each line, and only src/main.stet reads or prints.
