@@ -52,7 +52,7 @@ a line is read as, and at the numbers behind the text.
 - A warren's tunnels end in its chambers, and no two chambers are joined twice.
 
 ## What's only tested
-- That the search for a warren ends. It takes about a second at worst on the deepest level, among
+- That the search for a warren ends. It takes about two seconds at worst on the deepest level, among
   the seeds that were timed.
 - That each level has its own chambers, turns and tools, and that the hat is lifted from level 4.
 - Which moves your words mean, and that a line's moves are made in order.
