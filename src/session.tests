@@ -70,6 +70,27 @@ test "a line with a mistake in it does nothing at all" {
   expect game == Session.new(1, :topsoil)
 }
 
+// B has three rabbits and an aunt, and tunnels to A, D and E.
+test "an order about one thing isn't carried out on another" {
+  var game = Session.new(3, :roots)
+  _ = game.say("go B, wake, take 1")
+  before = copy game
+  line = each(
+    "take the aunt",
+    "drop the aunt",
+    "lure the aunt to D",
+    "take the tunnel",
+    "hush the rabbits",
+    "audit the aunt",
+    "collapse a tunnel",
+    "lure A to D",
+    "lure 1 from to D",
+  )
+
+  expect game.say(line).contains("No time has passed")
+  expect game == before
+}
+
 test "every page fits in 80 columns" {
   var game = Session.new(1, :clay)
   pages = game.opening() + game.respond("help") + game.respond("rules") + game.respond("audit")
