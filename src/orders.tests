@@ -61,3 +61,78 @@ test "a spelled action reads back as itself" {
 
 expect spell_plan([:wait, :wait, :wake, :wait, :walk(1), :wait])
   == ["wait 2", "wake", "wait", "go B", "audit"]
+
+const verbs: List<Text> = [
+  "go", "collapse", "take", "drop", "lure", "wake", "hush", "gong", "wait", "audit",
+]
+
+const vocabulary: List<Text> = [
+  "the", "a", "b", "south", "to", "from", "2", "all", "rabbit", "rabbits", "kits", "aunt", "tunnel",
+]
+
+// Whether the order takes account of this word, which stands between these two.
+fn heeds(order: Order, previous: Str, word: Str, next: Str) -> Bool {
+  (place, party): (Place?, Party?) = match order {
+    :go(to) | :collapse(to) => (to, none)
+    :pick_up(some_of) | :put_down(some_of) => (none, some_of)
+    :lure_to(end, some_of) | :lure_from(end, some_of) => (end, some_of)
+    :wake | :hush | :gong | :wait(_) | :await_audit => (none, none)
+  }
+
+  match word {
+    "aunt" => order is :wake | :hush
+    "rabbit" | "rabbits" => party is not none
+    "kits" => party?.only_kits == true
+    "tunnel" => place is not none
+    "2" => party is some(Party { count: some(2), .. }) or order == :wait(2)
+    "all" => party is some(Party { count: none, .. })
+    "a" if next is "rabbit" | "rabbits" | "kits" => party is some(Party { count: some(1), .. })
+    "a" => place == :chamber(0) and next != "tunnel"
+    "b" => place == :chamber(1)
+    "south" => place == :toward(:south)
+    "from" => order is :lure_from(_, _)
+    "to" => order is :go(_) | :collapse(_) | :lure_to(_, _) or previous == "tunnel"
+    else => panic("the word isn't in the vocabulary")
+  }
+}
+
+// Tries these words, and every way to add up to `room` more.
+fn check_phrases(words: [Text], room: Int) {
+  phrase = words.join(" ")
+  orders = parse(phrase, square) catch _ { List<Order>() }
+  said = words.filter(word => word != "the")
+  for order in orders {
+    for at, word in said {
+      if verbs.has(word) { continue }
+      if not heeds(order, said.get(at - 1) else "", word, said.get(at + 1) else "") {
+        panic("{phrase} is read as {order}, which ignores {word}")
+      }
+    }
+  }
+
+  if room == 0 { return }
+  for word in vocabulary { check_phrases(words + [word], room - 1) }
+}
+
+test "a phrase is either a mistake, or an order that heeds every word of it" {
+  for first in verbs + vocabulary { check_phrases([first], 4) }
+}
+
+test "a noun that belongs in an order leaves its meaning alone" {
+  (wordy, plain) = each(
+    ("take a rabbit", "take 1"),
+    ("take all the rabbits", "take all"),
+    ("drop the rabbit", "drop 1"),
+    ("take 2 rabbit kits", "take 2 kits"),
+    ("lure a rabbit to a", "lure 1 to a"),
+    ("lure 2 rabbits from the tunnel to b", "lure 2 from b"),
+    ("lure a kit to the south tunnel", "lure 1 kit to south"),
+    ("hush the aunt", "hush"),
+    ("collapse the tunnel to a", "collapse a"),
+    ("collapse the east tunnel", "collapse east"),
+    ("collapse tunnel b", "collapse b"),
+    ("enter the tunnel to the den", "go d"),
+  )
+
+  expect parse(wordy, square) == parse(plain, square)
+}
