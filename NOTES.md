@@ -32,6 +32,9 @@
 - A carrot trail runs along one open tunnel, to or from your chamber, and costs a carrot a rabbit.
 - A count takes grown rabbits first, unless it asks for kits. So one move can't take a kit along with
   only some of the grown rabbits.
+- A word that doesn't belong in a move makes it a mistake, as in `take the aunt`. Only "the" is
+  skipped. "A" is one rabbit before "rabbit" or "kit", and otherwise the chamber. "A tunnel" doesn't
+  say which, and is a mistake.
 - The gong, from level 5, draws one rabbit from each neighboring chamber, a grown one if it can.
 - A collapsed tunnel stays shut, even if that makes the day impossible to win.
 - A line of several moves is carried out whole or not at all. One that would run past dusk is refused.

@@ -36,13 +36,13 @@ pub type Mistake =
   | solid_earth(Direction)
 
 const orders_per_line = 4
-const filler: List<Text> = ["the", "rabbit", "rabbits", "aunt", "tunnel"]
 
 // Reads orders that are separated by commas or semicolons. The text has to be in lower case.
+// Only "the" is skipped. There's no undo, so any other word is a mistake where it doesn't belong.
 pub fn parse(text: Str, sites: [Site]) -> List<Order> {
   var orders = List<Order>()
   for phrase in text.replace(";", ",").split(',') {
-    words = phrase.words().map(word => Text(word)).filter(word => not filler.has(word))
+    words = phrase.words().map(word => Text(word)).filter(word => word != "the")
     if not words.is_empty() { orders.push(parse_order(words[0], words[1..], sites)) }
   }
 
@@ -52,15 +52,16 @@ pub fn parse(text: Str, sites: [Site]) -> List<Order> {
 
 fn parse_order(verb: Str, rest: [Text], sites: [Site]) -> Order {
   match verb {
-    "go" | "walk" | "enter" => :go(parse_destination(rest, sites, "go B"))
-    "collapse" => :collapse(parse_destination(rest, sites, "collapse B"))
+    "go" | "walk" | "enter" => :go(parse_destination(without_to(rest), sites, "go B"))
+    "collapse" => :collapse(parse_destination(without_to(rest), sites, "collapse B"))
     "take" | "get" => :pick_up(parse_party(rest) else fail Mistake.usage("take 2"))
     "drop" | "put" => :put_down(parse_party(rest) else fail Mistake.usage("drop 2"))
     "lure" | "trail" => parse_lure(rest, sites)
     "wait" => :wait(parse_wait(rest) else fail Mistake.usage("wait 2"))
     else => {
       order = parse_lone_word(verb, sites) else fail Mistake.unknown_word(verb)
-      if not rest.is_empty() { fail Mistake.usage(verb) }
+      names_aunt = order is :wake | :hush and rest is ["aunt"]
+      if not (rest.is_empty() or names_aunt) { fail Mistake.usage(verb) }
       order
     }
   }
@@ -84,8 +85,15 @@ fn parse_lure(words: [Text], sites: [Site]) -> Order {
   if words[split] == "to" { :lure_to(place, party) } else { :lure_from(place, party) }
 }
 
+fn without_to(words: [Text]) -> [Text] {
+  if words is ["to", ..] { words[1..] } else { words }
+}
+
 fn parse_destination(words: [Text], sites: [Site], example: Str) -> Place {
-  ([word] | ["to", word]) = words else fail Mistake.usage(example)
+  // Neither of these says which tunnel, though "a" is also a chamber's letter.
+  if words is ["tunnel"] | ["a", "tunnel"] { fail Mistake.usage(example) }
+  ([word] | [word, "tunnel"] | ["tunnel", word] | ["tunnel", "to", word]) =
+    words else fail Mistake.usage(example)
   parse_place(word, sites) else fail Mistake.unknown_place(word)
 }
 
@@ -102,8 +110,15 @@ fn parse_place(word: Str, sites: [Site]) -> Place? {
 
 fn parse_party(words: [Text]) -> Party? {
   only_kits = words.last() is some("kit" | "kits")
-  match words[..words.size - (if only_kits { 1 } else { 0 })] {
-    [] | ["a"] => Party { count: 1, only_kits }
+  noun_size = match words {
+    [.., "rabbit", "kit" | "kits"] => 2
+    [.., "rabbit" | "rabbits" | "kit" | "kits"] => 1
+    else => 0
+  }
+
+  match words[..words.size - noun_size] {
+    [] => Party { count: 1, only_kits }
+    ["a"] if noun_size > 0 => Party { count: 1, only_kits }  // By itself, it's chamber A.
     ["all"] => Party { count: none, only_kits }
     [number] => Party { count: try parse_count(number), only_kits }
     else => none

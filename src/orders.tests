@@ -97,7 +97,7 @@ fn heeds(order: Order, previous: Str, word: Str, next: Str) -> Bool {
 }
 
 // Tries these words, and every way to add up to `room` more.
-fn check_phrases(words: [Text], room: Int) {
+fn first_misreading(words: [Text], room: Int) -> Text? {
   phrase = words.join(" ")
   orders = parse(phrase, square) catch _ { List<Order>() }
   said = words.filter(word => word != "the")
@@ -105,17 +105,21 @@ fn check_phrases(words: [Text], room: Int) {
     for at, word in said {
       if verbs.has(word) { continue }
       if not heeds(order, said.get(at - 1) else "", word, said.get(at + 1) else "") {
-        panic("{phrase} is read as {order}, which ignores {word}")
+        return "{phrase} is read as {order}, which ignores {word}"
       }
     }
   }
 
-  if room == 0 { return }
-  for word in vocabulary { check_phrases(words + [word], room - 1) }
+  if room == 0 { return none }
+  for word in vocabulary {
+    if first_misreading(words + [word], room - 1) is some(misreading) { return misreading }
+  }
+
+  none
 }
 
 test "a phrase is either a mistake, or an order that heeds every word of it" {
-  for first in verbs + vocabulary { check_phrases([first], 4) }
+  for first in verbs + vocabulary { expect first_misreading([first], 4) is none }
 }
 
 test "a noun that belongs in an order leaves its meaning alone" {
