@@ -91,6 +91,20 @@ test "an order about one thing isn't carried out on another" {
   expect game == before
 }
 
+// What the rules page says that it takes to pass.
+fn Session.terms(edit self) -> Text {
+  (_, some(terms)) = @say("rules").cut_text("To pass") else panic("the rules don't say how to pass")
+  terms
+}
+
+test "the rules warn of the hat that fails seed 1 on level 4" {
+  var game = Session.new(1, :chalk)
+  _ = game.say("take 2, b, c, wake, e, wait, d, wake, wait 5, drop 1, b, a, drop 1, b, d")
+  expect game.say("take 1, g, f, audit").contains("REJECTED")
+  expect game.warren.chambers.all(chamber => chamber.written == chamber.rabbits.count())
+  expect game.terms().contains("your hat")
+}
+
 test "every page fits in 80 columns" {
   var game = Session.new(1, :clay)
   pages = game.opening() + game.respond("help") + game.respond("rules") + game.respond("audit")
