@@ -105,6 +105,22 @@ test "the rules warn of the hat that fails seed 1 on level 4" {
   expect game.terms().contains("your hat")
 }
 
+// Each line plays a day with just one flaw in it.
+table Flaw | line: Str                         | term: Str {
+  blank    | "audit"                           | "enter every chamber"
+  untrue   | "b, lure 1 to a, audit"           | "hold its figure"
+  hat      | "lure 1 from b, take 1, b, audit" | "your hat"
+}
+
+test "the rules name a term just when that level's Auditor rejects a day for it" {
+  (level, flaw) = (each(Level.all), each(Flaw.all))
+  start = Warren.new(Setup { ..corridor([1, 1]), checks_hat: level.checks_hat() })
+  dealt = Puzzle { sites: square[..2], start, solution: [:walk(1)] }
+  var game = Session { seed: 1, level, warren: start, plan: [], puzzle: dealt }
+  expect game.terms().contains(flaw.term) == game.say(flaw.line).contains("REJECTED")
+  expect game.warren.is_dusk()
+}
+
 test "every page fits in 80 columns" {
   var game = Session.new(1, :clay)
   pages = game.opening() + game.respond("help") + game.respond("rules") + game.respond("audit")
