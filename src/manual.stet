@@ -36,7 +36,7 @@ pub const commands = """
     quit
   """
 
-pub const rules = """
+const common_rules = """
   The bell rings after every fourth turn, but not at dusk. At each bell:
     1. A chamber gets one kit for each two grown rabbits in it, unless it has an
        aunt who is awake.
@@ -49,6 +49,11 @@ pub const rules = """
 
   To pass, enter every chamber, and have each one hold its figure at dusk.
   """
+
+pub fn rules(checks_hat: Bool) -> Text {
+  hat = if checks_hat { "\nThis Auditor also lifts your hat, which has to be empty." } else { "" }
+  "{common_rules}{hat}"
+}
 
 pub table briefing(level: Level) -> Str {
   :topsoil => "Every fourth turn a bell rings: each two grown rabbits (R) in a chamber have a kit (r), and older kits grow up. A chamber that you haven't entered can still be any number, so LURE your surplus into one, and only then walk in. This Auditor is too polite to look under a hat. Type HELP for the commands."

@@ -99,7 +99,8 @@ fn Session.obey(edit self, command: Command) -> List<Text> {
   match command {
     :look => @map()
     :help => page(manual.commands)
-    :rules => page(manual.rules) + [""] + page(map.legend).map(line => "  {line}")
+    :rules =>
+      page(manual.rules(@warren.checks_hat)) + [""] + page(map.legend).map(line => "  {line}")
     :think(text) => @think(text)
     :ask => {
       @times_asked += 1
