@@ -11,6 +11,9 @@ pub data Played { warren: Warren, events: List<Text> }
 pub fn play(start: Warren, sites: [Site], orders: [Order]) -> Played {
   claim if succeeds { can_follow(start, result.warren) }
 
+  // No refusal is passed over.
+  claim if succeeds { Warren.act never failed }
+
   var warren = copy start, events = List<Text>()
   for order in orders {
     (action, times) = order.resolve(sites, warren)
