@@ -6,6 +6,10 @@
   has it lifted from level 4. Every warren can be won with an empty hat, whichever was meant.
 - **May the Auditor be called early?** Here, no. The audit is at dusk, so figures that agree at
   teatime have to be kept true.
+- **Should moves after `ask`, `look` or `help` be refused?** Here the rest of that line is ignored, so
+  that any question can be put. So `ask the aunt, wake` gets an answer, and doesn't wake her or say so.
+- **Does `drop the rabbits` mean all of them?** Here a move with no count is for one rabbit, even if
+  its noun is plural. `drop all` empties the hat.
 
 ## Rules that must always hold
 1. **Ink is permanent.** A chamber's figure is its population when I first walk in, and nothing

@@ -31,8 +31,8 @@ About each line that you type:
   fresh form: `retry` brings back the same warren at dawn, and `next` may deal a new one.
 - `next` goes one level deeper, or from the deepest ends the game, just when it's dusk and the audit
   is passed. No other line changes the level.
-- Looking, thinking, asking and getting a hint don't change the warren. Nor does a line that has a
-  mistake or a refused move anywhere in it.
+- Looking, thinking, asking and getting a hint don't change the warren. Nor does a line with a
+  refused move anywhere in it, or one in which the game finds a mistake.
 
 About the end of the day:
 - The audit passes just when every figure is written and true, and the hat is empty if it's checked.
@@ -52,10 +52,10 @@ a line is read as, and at the numbers behind the text.
 - A warren's tunnels end in its chambers, and no two chambers are joined twice.
 
 ## What's only tested
-- That the search for a warren ends. It takes about two seconds at worst on the deepest level, among
-  the seeds that were timed.
+- That the search for a warren ends. On the deepest level it usually takes about half a second, and
+  the slowest of 2,000 seeds took about four.
 - That each level has its own chambers, turns and tools, and that the hat is lifted from level 4.
-- Which moves your words mean, and that a line's moves are made in order.
+- Which moves your words mean, which words are mistakes, and that a line's moves are made in order.
 - That a lost day is noticed, and that the warning is printed just then. Only plain losses are noticed.
 - The forecasts: the map's numbers for dusk, what `think` shows, and "Touch nothing, and you'll pass".
 - The map and all other text, including the sentence that a hint is put in and which reason a
