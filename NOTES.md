@@ -1,11 +1,6 @@
 # Notes
 
 ## Open questions
-- **Do rabbits under the hat count against you at the audit?** The spec offers the hat as a way to
-  make the figures true, and doesn't say. Here the Auditor overlooks the hat on levels 1 to 3, and
-  has it lifted from level 4. Every warren can be won with an empty hat, whichever was meant.
-- **May the Auditor be called early?** Here, no. The audit is at dusk, so figures that agree at
-  teatime have to be kept true.
 - **Should moves after `ask`, `look` or `help` be refused?** Here the rest of that line is ignored, so
   that any question can be put. So `ask the aunt, wake` gets an answer, and doesn't wake her or say so.
 - **Does `drop the rabbits` mean all of them?** Here a move with no count is for one rabbit, even if
@@ -32,13 +27,16 @@
   tunnel adds one if both ends have a grown rabbit, whatever the aunts do. Then older kits grow up.
 - Kits count on the form. Aunts don't, and nor do rabbits under the hat, who grow up but don't breed.
 - The map shows the true numbers of every chamber, even one that hasn't been entered.
+- The audit is only at dusk, so figures that agree at teatime have to be kept true.
+- The Auditor overlooks the hat on levels 1 to 3, and has it lifted from level 4. Every warren can be
+  won with an empty hat.
 - A chamber that's never entered fails the audit.
 - A carrot trail runs along one open tunnel, to or from your chamber, and costs a carrot a rabbit.
 - A count takes grown rabbits first, unless it asks for kits. So one move can't take a kit along with
   only some of the grown rabbits.
 - A word that doesn't belong in a move makes it a mistake, as in `take the aunt`. Only "the" is
   skipped. "A" is one rabbit before "rabbit" or "kit", and otherwise the chamber. "A tunnel" doesn't
-  say which, and is a mistake.
+  say which, and is a mistake. `e` is chamber E, and never east.
 - The gong, from level 5, draws one rabbit from each neighboring chamber, a grown one if it can.
 - A collapsed tunnel stays shut, even if that makes the day impossible to win.
 - A line of several moves is carried out whole or not at all. One that would run past dusk is refused.
