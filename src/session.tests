@@ -91,6 +91,18 @@ test "an order about one thing isn't carried out on another" {
   expect game == before
 }
 
+test "a plural with no count asks how many, and costs nothing" {
+  var game = Session.new(1, :topsoil)
+  _ = game.say("take 2")
+  before = copy game
+  line = each("drop the rabbits", "lure kits to B", "think take 1, drop rabbits", "get rabbit kits")
+  expect game.say(line) == "How many? Give a number, or say \"all\". (No time has passed.)"
+  expect game == before
+  expect game.say("drop the rabbit").starts_with("You tip your hat, releasing 1 grown rabbit.")
+  expect game.say("drop all rabbits")
+    .contains("9 turns to dusk, bell in 1 | 4 carrots | hat: empty")
+}
+
 // What the rules page says that it takes to pass.
 fn Session.terms(edit self) -> Text {
   (_, some(terms)) = @say("rules").cut_text("To pass") else panic("the rules don't say how to pass")
