@@ -96,12 +96,22 @@ fn heeds(order: Order, previous: Str, word: Str, next: Str) -> Bool {
   }
 }
 
+// Whether these words say how many rabbits they mean, by a count or by having no plural.
+fn says_how_many(words: [Text]) -> Bool {
+  plural = words.find_where(word => word is "rabbits" | "kits") else return true
+  words[..plural].any(word => word is "a" | "2" | "all")
+}
+
 // Tries these words, and every way to add up to `room` more.
 fn first_misreading(words: [Text], room: Int) -> Text? {
   phrase = words.join(" ")
   orders = parse(phrase, square) catch _ { List<Order>() }
   said = words.filter(word => word != "the")
   for order in orders {
+    if not says_how_many(said) {
+      return "{phrase} is read as {order}, which guesses the count"
+    }
+
     for at, word in said {
       if verbs.has(word) { continue }
       if not heeds(order, said.get(at - 1) else "", word, said.get(at + 1) else "") {
@@ -127,6 +137,9 @@ test "a noun that belongs in an order leaves its meaning alone" {
     ("take a rabbit", "take 1"),
     ("take all the rabbits", "take all"),
     ("drop the rabbit", "drop 1"),
+    ("drop", "drop 1"),
+    ("take the kit", "take 1 kit"),
+    ("lure the rabbit kit to b", "lure 1 kit to b"),
     ("take 2 rabbit kits", "take 2 kits"),
     ("lure a rabbit to a", "lure 1 to a"),
     ("lure 2 rabbits from the tunnel to b", "lure 2 from b"),
