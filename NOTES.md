@@ -3,8 +3,6 @@
 ## Open questions
 - **Should moves after `ask`, `look` or `help` be refused?** Here the rest of that line is ignored, so
   that any question can be put. So `ask the aunt, wake` gets an answer, and doesn't wake her or say so.
-- **Does `drop the rabbits` mean all of them?** Here a move with no count is for one rabbit, even if
-  its noun is plural. `drop all` empties the hat.
 
 ## Rules that must always hold
 1. **Ink is permanent.** A chamber's figure is its population when I first walk in, and nothing
@@ -34,6 +32,8 @@
 - A carrot trail runs along one open tunnel, to or from your chamber, and costs a carrot a rabbit.
 - A count takes grown rabbits first, unless it asks for kits. So one move can't take a kit along with
   only some of the grown rabbits.
+- A take, drop or lure with no count moves one rabbit. But if it says "rabbits" or "kits", it's a
+  mistake, and the game asks how many.
 - A word that doesn't belong in a move makes it a mistake, as in `take the aunt`. Only "the" is
   skipped. "A" is one rabbit before "rabbit" or "kit", and otherwise the chamber. "A tunnel" doesn't
   say which, and is a mistake. `e` is chamber E, and never east.

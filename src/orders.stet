@@ -33,6 +33,7 @@ pub type Mistake =
   | unknown_word(Text)
   | unknown_place(Text)
   | usage(example: Text)
+  | no_count
   | solid_earth(Direction)
 
 const orders_per_line = 4
@@ -117,6 +118,7 @@ fn parse_party(words: [Text]) -> Party? {
   }
 
   match words[..words.size - noun_size] {
+    [] if words.last() is some("rabbits" | "kits") => fail Mistake.no_count
     [] => Party { count: 1, only_kits }
     ["a"] if noun_size > 0 => Party { count: 1, only_kits }  // By itself, it's chamber A.
     ["all"] => Party { count: none, only_kits }

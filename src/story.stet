@@ -98,6 +98,7 @@ pub fn mistake(mistake: Mistake) -> Text {
     :unknown_word(word) => "The form has no box for \"{echo(word)}\". Try HELP."
     :unknown_place(word) => "No chamber is called \"{echo(word)}\". Use a letter from the map."
     :usage(example) => "Put it like this: {example}"
+    :no_count => "How many? Give a number, or say \"all\"."
     :solid_earth(direction) => "To the {direction.name} there's only earth."
   }
 }
