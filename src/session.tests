@@ -103,6 +103,28 @@ test "a plural with no count asks how many, and costs nothing" {
     .contains("9 turns to dusk, bell in 1 | 4 carrots | hat: empty")
 }
 
+fn own_line(word: Str) -> Text {
+  "{word} goes on a line of its own, with no commas. (No time has passed.)"
+}
+
+test "a free command that shares its line is named, and nothing is done" {
+  var game = Session.new(3, :roots)
+  (line, word) = each(
+    ("look around, go B", "LOOK"),
+    ("ask the aunt, wake", "ASK"),
+    ("l around; go B", "L"),
+    ("take 1, look", "LOOK"),
+    ("think wait, hint", "HINT"),
+    ("wait, retry", "RETRY"),
+    ("talk to me, please", "TALK"),
+  )
+
+  before = copy game
+  expect game.say(line) == own_line(word)
+  expect game == before
+  expect game.say("ask how many you are").starts_with("\"Expecting? No.")
+}
+
 // What the rules page says that it takes to pass.
 fn Session.terms(edit self) -> Text {
   (_, some(terms)) = @say("rules").cut_text("To pass") else panic("the rules don't say how to pass")
