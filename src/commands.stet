@@ -27,6 +27,9 @@ pub fn parse(line: Str) -> Command {
     result is not :play(_)
   }
 
+  // A line of several parts never goes to a command that would read only the first.
+  claim if typed.has(',') or typed.has(';') { result is :think(_) | :play(_) }
+
   text = line.trim().lower_ascii()
   (verb, rest) = text.cut(' ')
   if verb == "think" { return :think(rest else "") }

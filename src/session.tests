@@ -125,6 +125,50 @@ test "a free command that shares its line is named, and nothing is done" {
   expect game.say("ask how many you are").starts_with("\"Expecting? No.")
 }
 
+const free_words: List<Text> = [
+  "look", "l", "map", "inventory", "help", "?", "rules", "ask", "talk", "hint", "solution", "undo",
+  "erase", "retry", "restart", "next", "quit", "exit",
+]
+
+// The @ stands for the command, with or without more words after it.
+const shared_lines: List<Text> = [
+  "@, wait", "@;wait", "wait,@", "wait; @, wait", "@,", " ; @", "@, quit", "think @, wait",
+  "think wait; @", "think @,",
+]
+
+test "no free command shares a line, under any name, in any place, by day or at dusk" {
+  var game = Session.new(1, :topsoil)
+  _ = game.say(each("take 1", "audit"))
+  before = copy game
+  for word in free_words {
+    for part in [word, word.upper_ascii(), "{word} the aunt"] {
+      for line in shared_lines {
+        expect game.say(line.replace("@", part)) == own_line(word.upper_ascii())
+        expect game == before
+      }
+    }
+  }
+}
+
+test "of several mistakes in the words, the first is reported" {
+  var game = Session.new(3, :roots)
+  (line, reply) = each(
+    ("take rabbits, help", "How many?"),
+    ("help, take rabbits", "HELP goes"),
+    ("lure kits to Z", "How many?"),
+    ("juggle, look", "The form has no box for \"juggle\""),
+    ("wait, think wait, look", "The form has no box for \"think\""),
+    ("go E, look", "LOOK goes"),
+  )
+
+  expect game.say(line).starts_with(reply)
+}
+
+test "with no comma, a free command in the wrong place is an unknown word" {
+  var game = Session.new(1, :topsoil)
+  expect game.say(each("think hint", "hint please")).starts_with("The form has no box for \"hint\"")
+}
+
 // What the rules page says that it takes to pass.
 fn Session.terms(edit self) -> Text {
   (_, some(terms)) = @say("rules").cut_text("To pass") else panic("the rules don't say how to pass")
