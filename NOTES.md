@@ -1,8 +1,7 @@
 # Notes
 
 ## Open questions
-- **Should moves after `ask`, `look` or `help` be refused?** Here the rest of that line is ignored, so
-  that any question can be put. So `ask the aunt, wake` gets an answer, and doesn't wake her or say so.
+None.
 
 ## Rules that must always hold
 1. **Ink is permanent.** A chamber's figure is its population when I first walk in, and nothing
@@ -11,7 +10,8 @@
 3. **I can predict the breeding.** Kits come only at the bell, by the rule that the game states.
 4. **Every warren can be won.** Whatever the seed, the lines that `solution` prints bring it into
    perfect agreement at dusk when I type them. A hint, typed as it's worded, leaves a win open.
-5. **Looking and thinking cost no time.** Nor does a typing mistake, or a move that's refused.
+5. **Looking and thinking cost no time.** A line with a mistake or a refused move in it costs none
+   either, and changes nothing.
 6. **The audit is fair.** I pass just when every chamber has a figure and holds that many rabbits,
    and my hat is empty if the Auditor looks under it.
 7. **My hat holds three rabbits at most.**
@@ -40,6 +40,10 @@
 - The gong, from level 5, draws one rabbit from each neighboring chamber, a grown one if it can.
 - A collapsed tunnel stays shut, even if that makes the day impossible to win.
 - A line of several moves is carried out whole or not at all. One that would run past dusk is refused.
+- A free command other than `think` goes on a line of its own, and so does `undo`. If a line has a
+  comma or a semicolon, and any part of it begins with one, even after `think`, nothing is done and
+  the reply names the word. So a question with a comma in it doesn't count as asked.
+- Of several mistakes in a line, the first is reported. Its words are all read before any move is tried.
 - A warren comes with three more carrots than its solution eats, and at least two turns that the
   solution spends waiting.
 - There's no undo. `retry` restarts the same warren, as often as you like.

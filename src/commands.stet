@@ -13,6 +13,7 @@ pub type Command =
   | next
   | quit
   | play(Text)
+  | crowded(word: Text)  // a list that begins with a command that has to stand alone
 
 pub fn parse(line: Str) -> Command {
   spec typed = line.trim().lower_ascii()
@@ -28,15 +29,24 @@ pub fn parse(line: Str) -> Command {
   }
 
   // A line of several parts never goes to a command that would read only the first.
-  claim if typed.has(',') or typed.has(';') { result is :think(_) | :play(_) }
+  claim if typed.has(',') or typed.has(';') { result is :think(_) | :play(_) | :crowded(_) }
 
   text = line.trim().lower_ascii()
   (verb, rest) = text.cut(' ')
   if verb == "think" { return :think(rest else "") }
-  if verb is "ask" | "talk" { return :ask }
-  if verb is "" | "look" | "l" | "map" | "inventory" { return :look }
-  if verb is "help" | "?" { return :help }
-  match text {
+  command = standing_alone(verb) else return :play(text)
+  if is_list(text) { return :crowded(verb) }
+  if rest is none or command is :look | :help | :ask { command } else { :play(text) }
+}
+
+pub fn is_list(text: Str) -> Bool { text.has(',') or text.has(';') }
+
+// The command that this word names, if it's one that needs a line of its own.
+pub fn standing_alone(word: Str) -> Command? {
+  match word {
+    "" | "look" | "l" | "map" | "inventory" => :look
+    "help" | "?" => :help
+    "ask" | "talk" => :ask
     "rules" => :rules
     "hint" => :hint
     "solution" => :solution
@@ -44,6 +54,6 @@ pub fn parse(line: Str) -> Command {
     "retry" | "restart" => :retry
     "next" => :next
     "quit" | "exit" => :quit
-    else => :play(text)
+    else => none
   }
 }

@@ -1,5 +1,6 @@
 // Moves as the player words them. An order such as "take 2" or "go north" only becomes an action
 // when its turn comes, since its meaning depends on the orders before it.
+import ./commands
 import ./map { letter }
 import ./puzzle { Cell, Site }
 import ./warren { Action, Rabbits, Warren }
@@ -34,6 +35,7 @@ pub type Mistake =
   | unknown_place(Text)
   | usage(example: Text)
   | no_count
+  | needs_own_line(word: Text)
   | solid_earth(Direction)
 
 const orders_per_line = 4
@@ -41,10 +43,13 @@ const orders_per_line = 4
 // Reads orders that are separated by commas or semicolons. The text has to be in lower case.
 // Only "the" is skipped. There's no undo, so any other word is a mistake where it doesn't belong.
 pub fn parse(text: Str, sites: [Site]) -> List<Order> {
+  is_list = commands.is_list(text)
   var orders = List<Order>()
   for phrase in text.replace(";", ",").split(',') {
     words = phrase.words().map(word => Text(word)).filter(word => word != "the")
-    if not words.is_empty() { orders.push(parse_order(words[0], words[1..], sites)) }
+    verb = words.first() else continue
+    if is_list and commands.standing_alone(verb) is not none { fail Mistake.needs_own_line(verb) }
+    orders.push(parse_order(verb, words[1..], sites))
   }
 
   if orders.is_empty() { fail Mistake.usage("go B, take 2") }

@@ -110,6 +110,7 @@ fn Session.obey(edit self, command: Command) -> List<Text> {
     :solution => ["From a fresh form, these lines pass:"] + orders.listing(@puzzle.solution)
     :undo => paragraph("The pen cannot be corrected. You may THINK first, or RETRY afterward.")
     :play(text) => @play(text)
+    :crowded(word) => fail Mistake.needs_own_line(word)
     :retry => {
       @warren = @puzzle.start
       @plan = @puzzle.solution
