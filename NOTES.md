@@ -17,6 +17,7 @@ None.
 7. **My hat holds three rabbits at most.**
 8. **I go deeper only by winning.** `next` needs an audit that was passed at dusk.
 9. **I'm never told to give up on a day that I could still win.**
+10. **Every seed keeps its warrens and printed solutions,** from one version to the next.
 
 ## Other rules
 - Every move takes one turn. The bell rings after the turn's move, so a chamber that's entered on

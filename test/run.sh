@@ -28,6 +28,19 @@ for seed in ${SEEDS:--1 582 2027 9223372036854775807}; do
   fi
 done
 
+# Players pass seeds on, so each keeps its warrens and solutions. A change to the solver's search
+# can alter them. This sum covers the text around them too.
+for seed in 1 9 35 65; do
+  for level in 1 2 3 4 5 6; do
+    echo solution | "$PROGRAM" --seed $seed --level $level
+  done
+done > dealt
+
+if [ "$(cksum < dealt)" != "924680135 47509" ]; then
+  echo "a seed no longer deals what it did"
+  exit 1
+fi
+
 # A line of a million orders is refused whole.
 { yes 'wait,' | head -n 1000000 | tr -d '\n'; printf '\nlook\n'; } | "$PROGRAM" --seed 1 > long
 grep -q "aren't that many turns" long
