@@ -250,6 +250,32 @@ test "a hint admits it when the day is lost" {
   expect game.say("hint").contains("I can't see it")
 }
 
+const behind_rubble = "A chamber behind the rubble won't match its figure at dusk."
+
+test "a sealed chamber that agrees now, and will be over at dusk, loses the day" {
+  var game = Session.new(1, :topsoil)
+  warning = "{behind_rubble} You may RETRY, or face the AUDIT."
+  expect game.say("go B, go A, collapse B").ends_with(warning)
+  expect game.say("hint") == warning
+}
+
+test "thinking warns of a sealed chamber that will be short, or was never counted" {
+  var game = Session.new(1, :topsoil)
+  (line, reason) = each(
+    ("think go B, lure 1 to A, go A, collapse B", behind_rubble),
+    ("think collapse B", "A chamber that you haven't counted is sealed behind rubble."),
+  )
+
+  expect game.say(line).ends_with("{reason} You open your eyes. None of it has happened.")
+}
+
+test "a sealed chamber that's short now may come right" {
+  var game = Session.new(43, :clay)
+  _ = game.say("take 3, go B, go C, lure 1 to D, go D, wake, wait 3, go C, go B, go A, drop 2")
+  expect game.say("go B, collapse A").ends_with("the inked chambers end 1 short.")
+  expect game.say("go C, drop 1, go E, go F, audit").contains("APPROVED")
+}
+
 test "asking twice gets two answers" {
   var game = Session.new(1, :topsoil)
   first = game.say("ask")
