@@ -52,14 +52,64 @@ spec fn Warren.is_sealed_off(self) -> Bool {
   any region: List<Size> { @is_shut_in(region) }
 }
 
-// The census taker is in these chambers, no open tunnel leaves them, and there's a blank elsewhere.
 spec fn Warren.is_shut_in(self, region: [Size]) -> Bool {
-  region.has(@here)
-    and (every tunnel in @tunnels {
-      tunnel.passage is :collapsed or region.has(tunnel.from) == region.has(tunnel.to)
-    })
+  @is_confined_to(region)
     and any at, chamber in @chambers { chamber.written is none and not region.has(at) }
 }
+
+// The census taker is in these chambers, and no open tunnel leaves them.
+spec fn Warren.is_confined_to(self, region: [Size]) -> Bool {
+  region.has(@here) and every tunnel in @tunnels {
+    tunnel.passage is :collapsed or region.has(tunnel.from) == region.has(tunnel.to)
+  }
+}
+
+// A chamber that can't be reached won't hold its figure at dusk.
+spec fn Warren.is_beyond_mending(self) -> Bool {
+  any region: List<Size> { @fails_outside(region) }
+}
+
+spec fn Warren.fails_outside(self, region: [Size]) -> Bool {
+  @is_confined_to(region)
+    and any at in 0..@chambers.size { not region.has(at) and not @ends_true(at) }
+}
+
+// Whether the chamber holds its figure at dusk, if nothing more is done.
+spec fn Warren.ends_true(self, at: Int) -> Bool {
+  @chambers.get(at)?.written is some(figure)
+    and @left_alone(@bells_to_come()).get(at) is some(herd)
+    and figure == herd.grown + herd.kits
+}
+
+spec fn Warren.bells_to_come(self) -> Int { (@dusk - 1) / 4 - @bells_rung() }
+
+// Each chamber's rabbits after this many more bells, if nothing is done meanwhile.
+spec fn Warren.left_alone(self, bells: Int) -> [Herd] {
+  claim result.size == @chambers.size
+
+  if bells <= 0 {
+    return @chambers.map(chamber => Herd {
+      grown: chamber.rabbits.grown,
+      kits: chamber.rabbits.kits,
+    })
+  }
+
+  herds = @left_alone(bells - 1)
+  range_list(0, herds.size).map(at => after_bell(herds[at], @litter_among(herds, at)))
+}
+
+// The breeding rule again, for a bell that finds these rabbits in the chambers.
+spec fn Warren.litter_among(self, herds: [Herd], at: Int) -> Int {
+  from_pairs = if @chambers.get(at)?.aunt is some(:awake) { 0 } else { grown_in(herds, at) / 2 }
+  from_pairs + @tunnels.count(tunnel => {
+    tunnel.to == at
+      and tunnel.passage is :sweethearts
+      and grown_in(herds, tunnel.from) >= 1
+      and grown_in(herds, tunnel.to) >= 1
+  })
+}
+
+spec fn grown_in(herds: [Herd], at: Int) -> Int { herds.get(at)?.grown else 0 }
 
 pub spec fn is_true(chamber: Chamber) -> Bool {
   chamber.written is some(figure) and figure == chamber.rabbits.grown + chamber.rabbits.kits

@@ -384,7 +384,7 @@ pub fn Warren.lost_cause(self) -> LostCause? {
     some(:too_many_rabbits) => @is_overfull()
     some(:too_little_time) => @is_out_of_time()
     some(:sealed_off) => @is_sealed_off()
-    none => true
+    none => not @is_beyond_mending()
   }
 
   blanks = @blanks()

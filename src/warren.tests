@@ -142,3 +142,70 @@ test "a cause is lost once a blank can't be reached" {
   expect after(corridor([1, 1, 1]), [:walk(1), :collapse(2)]).lost_cause() == :sealed_off
   expect after(corridor([1, 1, 1]), [:walk(1), :collapse(0)]).lost_cause() is none
 }
+
+// A ring of four with a fifth off it, so that what's sealed off can be several chambers, with an
+// aunt and sweethearts of their own.
+const ring: List<Tunnel> = [
+  Tunnel { from: 0, to: 1 },
+  Tunnel { from: 1, to: 2, passage: :sweethearts },
+  Tunnel { from: 2, to: 3 },
+  Tunnel { from: 0, to: 3, passage: :sweethearts },
+  Tunnel { from: 4, to: 3 },
+]
+
+type Few = Int where 0 <= it <= 3
+
+// Whether a chamber that no walk leads to fails the audit, found by trying every walk.
+fn Warren.fails_out_of_reach(self) -> Bool {
+  var reached = Set.of([@here])
+  for _ in @chambers {
+    for tunnel in @tunnels.filter(tunnel => tunnel.passage != :collapsed) {
+      if reached.has(tunnel.from) or reached.has(tunnel.to) {
+        reached.extend([tunnel.from, tunnel.to])
+      }
+    }
+  }
+
+  var dusk = copy self
+  while dusk.turn < dusk.dusk { _ = dusk.act(:wait) }
+  any at, count in dusk.counts() { not reached.has(at) and dusk.figures()[at] != count }
+}
+
+// The tour fills in the form, except for the fifth chamber if it's cut short.
+test "a day is lost as soon as a chamber out of reach is bound to fail" (
+  grown: [Few; 5],
+  bells: Few,
+  is_cut_short: Bool,
+  picks: List<(u8, u8)>,
+) {
+  setup = Setup { ..corridor(grown.map(count => Size(count)), 10 + 4 * bells), tunnels: ring }
+  tour: List<Action> = [:walk(1), :walk(2), :walk(3), :walk(4), :walk(3)]
+  var warren = after(
+    Setup { ..setup, aunts: [1, 3], has_gong: true },
+    if is_cut_short { tour[..3] } else { tour },
+  )
+
+  for (pick, way) in picks {
+    ways = warren.neighbors(warren.here)
+    to = if ways.is_empty() { 0 } else { ways[Int(way) % ways.size] }
+    moves: List<Action> = [
+      :collapse(to),
+      :walk(to),
+      :collapse(to),
+      :walk(to),
+      :wait,
+      :wake,
+      :hush,
+      :gong,
+      :pick_up(one),
+      :put_down(one),
+      :lure_to(to, one),
+      :lure_from(to, one),
+    ]
+
+    _ = warren.act(moves[Int(pick) % moves.size]) catch _ { continue }
+    if warren.lost_cause() is not some(:too_many_rabbits | :too_little_time) {
+      expect (warren.lost_cause() is not none) == warren.fails_out_of_reach()
+    }
+  }
+}
