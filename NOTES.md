@@ -17,7 +17,8 @@ None.
 7. **My hat holds three rabbits at most.**
 8. **I go deeper only by winning.** `next` needs an audit that was passed at dusk.
 9. **I'm never told to give up on a day that I could still win.**
-10. **Every seed keeps its warrens and printed solutions,** from one version to the next.
+10. **I'm told as soon as a chamber that I can't reach is bound to fail the audit.**
+11. **Every seed keeps its warrens and printed solutions,** from one version to the next.
 
 ## Other rules
 - Every move takes one turn. The bell rings after the turn's move, so a chamber that's entered on
@@ -40,6 +41,9 @@ None.
   say which, and is a mistake. `e` is chamber E, and never east.
 - The gong, from level 5, draws one rabbit from each neighboring chamber, a grown one if it can.
 - A collapsed tunnel stays shut, even if that makes the day impossible to win.
+- A lost day is announced after a move, in `think` and for `hint`, with the first reason that applies:
+  more blanks than turns, a blank behind rubble, a full form with too many rabbits, or a chamber
+  behind rubble that will be over or under its figure at dusk, whatever it holds now.
 - A line of several moves is carried out whole or not at all. One that would run past dusk is refused.
 - A free command other than `think` goes on a line of its own, and so does `undo`. If a line has a
   comma or a semicolon, and any part of it begins with one, even after `think`, nothing is done and

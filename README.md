@@ -39,6 +39,7 @@ About the end of the day:
   The verdict is APPROVED if so, and REJECTED if not.
 - When the game finds that a day can't be won, the reason that it finds is true, and no lines of
   moves can win that day.
+- It finds a reason whenever a chamber that you can't reach won't hold its figure at dusk.
 
 The proofs are about calls that return, so they don't rule out a crash. They stop at the moves that
 a line is read as, and at the numbers behind the text.
@@ -54,9 +55,11 @@ a line is read as, and at the numbers behind the text.
 ## What's only tested
 - That the search for a warren ends. On the deepest level it usually takes about half a second, and
   the slowest of 2,000 seeds took about four.
+- That a seed deals what it always has, for four seeds on every level.
 - That each level has its own chambers, turns and tools, and that the hat is lifted from level 4.
 - Which moves your words mean, which words are mistakes, and that a line's moves are made in order.
-- That a lost day is noticed, and that the warning is printed just then. Only plain losses are noticed.
+- That the other plain losses are noticed, which reason is given if several apply, and that the
+  warning is printed just when a reason is found. A subtle loss isn't noticed.
 - The forecasts: the map's numbers for dusk, what `think` shows, and "Touch nothing, and you'll pass".
 - The map and all other text, including the sentence that a hint is put in and which reason a
   refusal gives, and reading and printing lines.

@@ -12,6 +12,12 @@ pub proof fn warning_is_final(now: Warren, later: Warren) {
 proof fn lost_fails_audit(warren: Warren) {
   require warren.is_lost()
   claim not warren.is_approved()
+
+  // At dusk, the forecast is what's there.
+  if warren.is_approved() {
+    prove warren.bells_to_come() == 0
+    prove every at in 0..warren.chambers.size { warren.ends_true(at) }
+  }
 }
 
 // A move fills at most the blank that it walks into, and opens no tunnel.
@@ -19,7 +25,7 @@ proof fn stays_lost(before: Warren, action: Action, after: Warren) {
   require before.allows(action), has_other_effects(before, action, after)
   require after.turn == before.turn + 1 and after.dusk == before.dusk
   require after.checks_hat == before.checks_hat and after.total() >= before.total()
-  require keeps_ink(before.chambers, after.chambers)
+  require keeps_ink(before.chambers, after.chambers), before.leaves_herds(action, after)
   require every at, chamber in before.chambers {
     at == after.here or after.chambers[at].written == chamber.written
   }
@@ -37,5 +43,99 @@ proof fn stays_lost(before: Warren, action: Action, after: Warren) {
   // Whatever shut the census taker in still does.
   prove every region: List<Size> {
     if before.is_shut_in(region) { after.is_shut_in(region) }
+  }
+
+  // What's out of reach goes on as if it had been left alone.
+  prove every region: List<Size> {
+    if before.fails_outside(region) { after.fails_outside(region) }
+  } by {
+    keeps_forecast(before, action, after, region)
+  }
+}
+
+// The rabbits are where the move put them, and have bred if its turn ended with a bell.
+spec fn Warren.leaves_herds(self, action: Action, after: Warren) -> Bool {
+  every at, chamber in after.chambers {
+    herd = @herd_after(action, at)
+    has_rung = after.bells_rung() > @bells_rung()
+    holds(
+      chamber.rabbits,
+      if has_rung { after_bell(herd, @litter_after(action, at)) } else { herd },
+    )
+  }
+}
+
+// No move changes what a chamber outside the region will hold at dusk.
+proof fn keeps_forecast(before: Warren, action: Action, after: Warren, region: [Size]) {
+  require before.allows(action), has_other_effects(before, action, after)
+  require after.turn == before.turn + 1 and after.dusk == before.dusk
+  require after.chambers.size == before.chambers.size, before.leaves_herds(action, after)
+  require before.is_confined_to(region)
+  claim after.is_confined_to(region)
+  claim agree_outside(
+    region,
+    before.left_alone(before.bells_to_come()),
+    after.left_alone(after.bells_to_come()),
+  )
+
+  rung = after.bells_rung() - before.bells_rung()
+  prove rung == 0 or rung == 1
+  prove after.bells_to_come() >= 0 and before.bells_to_come() == after.bells_to_come() + rung
+  herds = before.left_alone(0)
+  prove every at in 0..herds.size {
+    if not region.has(at) { before.herd_after(action, at) == herds[at] }
+  }
+
+  prove every at in 0..herds.size {
+    if not region.has(at) {
+      before.litter_after(action, at) == before.litter_among(herds, at)
+    }
+  }
+
+  prove agree_outside(region, before.left_alone(rung), after.left_alone(0))
+  prove same_rules_outside(region, before, after)
+  breeds_apart(before, after, region, rung, after.bells_to_come())
+}
+
+spec fn agree_outside(region: [Size], these: [Herd], those: [Herd]) -> Bool {
+  these.size == those.size
+    and every at in 0..these.size { region.has(at) or these[at] == those[at] }
+}
+
+// The two have the same aunts and tunnels outside the region.
+spec fn same_rules_outside(region: [Size], before: Warren, after: Warren) -> Bool {
+  after.chambers.size == before.chambers.size
+    and after.tunnels.size == before.tunnels.size
+    and (every at, chamber in before.chambers {
+      region.has(at) or after.chambers[at].aunt == chamber.aunt
+    })
+    and every at, tunnel in before.tunnels {
+      after.tunnels[at].to == tunnel.to and (region.has(tunnel.to) or after.tunnels[at] == tunnel)
+    }
+}
+
+// Rabbits outside the region breed the same way, whatever is inside it.
+proof fn breeds_apart(before: Warren, after: Warren, region: [Size], rung: Int, bells: Int) {
+  require before.is_confined_to(region), same_rules_outside(region, before, after)
+  require rung >= 0, bells >= 0, agree_outside(region, before.left_alone(rung), after.left_alone(0))
+  claim agree_outside(region, before.left_alone(rung + bells), after.left_alone(bells))
+
+  if bells > 0 {
+    breeds_apart(before, after, region, rung, bells - 1)
+    (these, those) = (before.left_alone(rung + bells - 1), after.left_alone(bells - 1))
+    prove every at in 0..these.size {
+      if not region.has(at) {
+        before.litter_among(these, at) == after.litter_among(those, at)
+      }
+    }
+  }
+}
+
+// While nothing is done, the next bell brings the litters that were forecast.
+proof fn idles_on(start: Warren, before: Warren) {
+  require has_idled(start, before)
+  claim every at in 0..before.chambers.size {
+    kits_due(before.chambers, before.tunnels, at)
+      == start.litter_among(start.left_alone(before.bells_rung() - start.bells_rung()), at)
   }
 }

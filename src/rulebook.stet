@@ -32,7 +32,7 @@ pub spec fn Warren.is_approved(self) -> Bool {
 pub spec fn Warren.is_lost(self) -> Bool {
   opaque
 
-  @is_overfull() or @is_out_of_time() or @is_sealed_off()
+  @is_overfull() or @is_out_of_time() or @is_sealed_off() or @is_beyond_mending()
 }
 
 spec fn Warren.is_overfull(self) -> Bool {
@@ -61,6 +61,15 @@ spec fn Warren.is_shut_in(self, region: [Size]) -> Bool {
 spec fn Warren.is_confined_to(self, region: [Size]) -> Bool {
   region.has(@here) and every tunnel in @tunnels {
     tunnel.passage is :collapsed or region.has(tunnel.from) == region.has(tunnel.to)
+  }
+}
+
+// No rubble parts the census taker from any of these chambers.
+spec fn Warren.can_reach_all(self, chambers: [Size]) -> Bool {
+  every region: List<Size> {
+    if @is_confined_to(region) {
+      every at in chambers { region.has(at) }
+    }
   }
 }
 
@@ -96,6 +105,20 @@ spec fn Warren.left_alone(self, bells: Int) -> [Herd] {
 
   herds = @left_alone(bells - 1)
   range_list(0, herds.size).map(at => after_bell(herds[at], @litter_among(herds, at)))
+}
+
+// Nothing has been done between these two, but time may have passed.
+spec fn has_idled(before: Warren, after: Warren) -> Bool {
+  herds = before.left_alone(after.bells_rung() - before.bells_rung())
+  after.turn >= before.turn
+    and after.dusk == before.dusk
+    and after.tunnels == before.tunnels
+    and after.chambers.size == before.chambers.size
+    and every at, chamber in after.chambers {
+      holds(chamber.rabbits, herds[at])
+        and chamber.aunt == before.chambers[at].aunt
+        and chamber.written == before.chambers[at].written
+    }
 }
 
 // The breeding rule again, for a bell that finds these rabbits in the chambers.

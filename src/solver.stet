@@ -63,7 +63,9 @@ fn one_turn_later(beam: [Attempt]) -> List<Attempt> {
     for move in candidate_moves(attempt.warren) {
       var warren = copy attempt.warren
       _ = warren.act(move) catch _ { continue }
-      if warren.lost_cause() is not none { continue }
+
+      // Dropping any more attempts would change which warrens the seeds deal.
+      if warren.lost_cause_at_a_glance() is not none { continue }
       attempts.push(Attempt { error: error_at_dusk(warren), warren, moves: attempt.moves + [move] })
     }
   }

@@ -119,6 +119,7 @@ pub fn lost_cause(cause: LostCause) -> Text {
     :too_many_rabbits => "The form is full, and there are more rabbits than it can ever explain."
     :too_little_time => "There are more blanks on the form than turns in the day."
     :sealed_off => "A chamber that you haven't counted is sealed behind rubble."
+    :beyond_mending => "A chamber behind the rubble won't match its figure at dusk."
   }
 }
 

@@ -243,7 +243,15 @@ pub fn Warren.act(edit self, action: Action) -> List<Size>? {
 }
 
 pub fn Warren.wait_for_dusk(edit self) {
-  while not @is_dusk() { _ = @pass_turn() }
+  claim has_idled(old self, self) and @turn == @dusk
+
+  while not @is_dusk() {
+    invariant has_idled(old self, self)
+
+    spec before = self
+    _ = @pass_turn()
+    proof idles_on(old self, before)
+  }
 }
 
 fn Warren.tunnel_to(self, chamber: Size) -> Size {
@@ -376,7 +384,7 @@ pub fn Warren.passes_audit(self) -> Bool {
 // The number of chambers that have no figure yet.
 pub fn Warren.blanks(self) -> Int { @chambers.count(chamber => chamber.written is none) }
 
-pub type LostCause = too_many_rabbits | too_little_time | sealed_off
+pub type LostCause = too_many_rabbits | too_little_time | sealed_off | beyond_mending
 
 // Says why the audit can no longer be passed, if that's plain. A game can also be lost subtly.
 pub fn Warren.lost_cause(self) -> LostCause? {
@@ -384,9 +392,16 @@ pub fn Warren.lost_cause(self) -> LostCause? {
     some(:too_many_rabbits) => @is_overfull()
     some(:too_little_time) => @is_out_of_time()
     some(:sealed_off) => @is_sealed_off()
+    some(:beyond_mending) => @is_beyond_mending()
     none => not @is_beyond_mending()
   }
 
+  if @lost_cause_at_a_glance() is some(cause) { return cause }
+  if @has_sealed_error() { :beyond_mending } else { none }
+}
+
+// The causes that can be seen without a forecast.
+pub fn Warren.lost_cause_at_a_glance(self) -> LostCause? {
   blanks = @blanks()
   if blanks > @turns_left() { return :too_little_time }
   if blanks > 0 {
@@ -407,6 +422,37 @@ fn Warren.has_sealed_blank(self) -> Bool {
   claim if result { @is_sealed_off() }
 
   if @tunnels.all(tunnel => tunnel.passage != :collapsed) { return false }
+  reached = @reachable()
+  is_sealed = any at, chamber in @chambers { chamber.written is none and not reached.has(at) }
+  prove if is_sealed { @is_shut_in(reached) }
+  is_sealed
+}
+
+// No move touches a chamber that's out of reach, so its forecast for dusk is final.
+fn Warren.has_sealed_error(self) -> Bool {
+  claim result == @is_beyond_mending()
+
+  reached = @reachable()
+  var dusk = copy self
+  dusk.wait_for_dusk()
+  prove every at, chamber in dusk.chambers { is_true(chamber) == @ends_true(at) }
+  has_error = any at, chamber in dusk.chambers {
+    chamber.written != chamber.rabbits.count() and not reached.has(at)
+  }
+
+  prove has_error == @fails_outside(reached)
+  prove every region: List<Size> {
+    if @fails_outside(region) { @fails_outside(reached) }
+  }
+
+  has_error
+}
+
+// The chambers that open tunnels lead to from here, and this one.
+fn Warren.reachable(self) -> List<Size> {
+  claim @is_confined_to(result)
+  claim @can_reach_all(result)
+
   var reached: List<Size> = [@here], explored = 0
   while explored < reached.size {
     invariant every at in 0..explored {
@@ -415,9 +461,17 @@ fn Warren.has_sealed_blank(self) -> Bool {
       }
     }
 
+    invariant @can_reach_all(reached)
+
     neighbors = @neighbors(reached[explored])
     for index, neighbor in neighbors {
       invariant every done in neighbors[..index] { reached.has(done) }
+      invariant @can_reach_all(reached)
+
+      prove has_way(@tunnels, reached[explored], neighbor)
+      prove every region: List<Size> {
+        if @is_confined_to(region) { region.has(neighbor) }
+      }
 
       reached.push_unique(neighbor)
     }
@@ -425,7 +479,5 @@ fn Warren.has_sealed_blank(self) -> Bool {
     explored += 1
   }
 
-  is_sealed = any at, chamber in @chambers { chamber.written is none and not reached.has(at) }
-  prove if is_sealed { @is_shut_in(reached) }
-  is_sealed
+  reached
 }

@@ -209,3 +209,12 @@ test "a day is lost as soon as a chamber out of reach is bound to fail" (
     }
   }
 }
+
+test "a sealed chamber's figure is the cause only when there's no other" {
+  sealing: List<Action> = [:walk(1), :collapse(0)]
+  expect after(corridor([2, 1, 1]), sealing).lost_cause() == :beyond_mending
+  expect after(corridor([2, 1, 1]), sealing + [:collapse(2)]).lost_cause() == :sealed_off
+  expect after(corridor([2, 1, 1]), sealing + waits(10)).lost_cause() == :too_little_time
+  expect after(corridor([8, 1]), sealing).lost_cause() == :beyond_mending
+  expect after(corridor([8, 1]), sealing + waits(2)).lost_cause() == :too_many_rabbits
+}
