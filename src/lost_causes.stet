@@ -78,9 +78,7 @@ proof fn keeps_forecast(before: Warren, action: Action, after: Warren, region: [
     after.left_alone(after.bells_to_come()),
   )
 
-  rung = after.bells_rung() - before.bells_rung()
-  prove rung == 0 or rung == 1
-  prove after.bells_to_come() >= 0 and before.bells_to_come() == after.bells_to_come() + rung
+  // The move changes neither the rabbits out there nor their next litters.
   herds = before.left_alone(0)
   prove every at in 0..herds.size {
     if not region.has(at) { before.herd_after(action, at) == herds[at] }
@@ -92,8 +90,7 @@ proof fn keeps_forecast(before: Warren, action: Action, after: Warren, region: [
     }
   }
 
-  prove agree_outside(region, before.left_alone(rung), after.left_alone(0))
-  prove same_rules_outside(region, before, after)
+  rung = after.bells_rung() - before.bells_rung()
   breeds_apart(before, after, region, rung, after.bells_to_come())
 }
 

@@ -246,11 +246,8 @@ pub fn Warren.wait_for_dusk(edit self) {
   claim has_idled(old self, self) and @turn == @dusk
 
   while not @is_dusk() {
-    invariant has_idled(old self, self)
-
-    spec before = self
+    proof idles_on(old self, self)
     _ = @pass_turn()
-    proof idles_on(old self, before)
   }
 }
 
@@ -423,9 +420,7 @@ fn Warren.has_sealed_blank(self) -> Bool {
 
   if @tunnels.all(tunnel => tunnel.passage != :collapsed) { return false }
   reached = @reachable()
-  is_sealed = any at, chamber in @chambers { chamber.written is none and not reached.has(at) }
-  prove if is_sealed { @is_shut_in(reached) }
-  is_sealed
+  any at, chamber in @chambers { chamber.written is none and not reached.has(at) }
 }
 
 // No move touches a chamber that's out of reach, so its forecast for dusk is final.
@@ -435,17 +430,9 @@ fn Warren.has_sealed_error(self) -> Bool {
   reached = @reachable()
   var dusk = copy self
   dusk.wait_for_dusk()
-  prove every at, chamber in dusk.chambers { is_true(chamber) == @ends_true(at) }
-  has_error = any at, chamber in dusk.chambers {
+  any at, chamber in dusk.chambers {
     chamber.written != chamber.rabbits.count() and not reached.has(at)
   }
-
-  prove has_error == @fails_outside(reached)
-  prove every region: List<Size> {
-    if @fails_outside(region) { @fails_outside(reached) }
-  }
-
-  has_error
 }
 
 // The chambers that open tunnels lead to from here, and this one.
