@@ -63,6 +63,16 @@ test "figures that agree before dusk don't open the stairs" {
   expect game == Session.new(1, :roots)
 }
 
+test "quitting after a win names the next level, until the level is retried" {
+  var game = Session.new(1, :topsoil)
+  _ = game.say("lure 1 to B, wait 2, take 1, drop 1, wait 3, go B, go A, go C, go D, audit")
+  var retrying = copy game
+  expect game.say("quit") == "You cap the pen. To go on from here: --seed 1 --level 2"
+  _ = retrying.say("retry")
+  _ = retrying.say("audit")
+  expect retrying.say("quit") == "You cap the pen. To come back here: --seed 1 --level 1"
+}
+
 test "a line with a mistake in it does nothing at all" {
   var game = Session.new(1, :topsoil)
   line = each("take 1, juggle", "take 1, wake", "wait, go a", "wait 13")
