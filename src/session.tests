@@ -73,6 +73,33 @@ test "quitting after a win names the next level, until the level is retried" {
   expect retrying.say("quit") == "You cap the pen. To come back here: --seed 1 --level 1"
 }
 
+// In a corridor of two, "b, audit" wins, and "b" leaves the figures true before dusk.
+test "quit names the level that the player has yet to win, or else the deepest" {
+  level = each(Level.all)
+  dealt = Puzzle { sites: square[..2], start: Warren.new(corridor([1, 1])), solution: [:walk(1)] }
+  var game = Session { seed: -5, level, warren: dealt.start, plan: [], puzzle: dealt }
+  var is_approved = false
+  for _ in 0..3 {
+    line = each("b", "b, audit", "audit", "think b, audit", "retry", "retry, b", "look")
+    is_approved = game.say(line).contains("APPROVED") or (is_approved and line != "retry")
+  }
+
+  expect game.say("quit").ends_with(
+    if is_approved and level != :bedrock {
+      "To go on from here: --seed -5 --level {level.number() + 1}"
+    } else {
+      "To come back here: --seed -5 --level {level.number()}"
+    }
+  )
+}
+
+test "quitting after next names the level that was just reached" {
+  var game = Session.new(1, :topsoil)
+  _ = game.win()
+  _ = game.say("next")
+  expect game.say("quit") == "You cap the pen. To come back here: --seed 1 --level 2"
+}
+
 test "a line with a mistake in it does nothing at all" {
   var game = Session.new(1, :topsoil)
   line = each("take 1, juggle", "take 1, wake", "wait, go a", "wait 13")
