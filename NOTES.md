@@ -52,4 +52,5 @@ None.
 - A warren comes with three more carrots than its solution eats, and at least two turns that the
   solution spends waiting.
 - There's no undo. `retry` restarts the same warren, as often as you like.
-- Nothing is saved. `quit` prints the seed and the level, and the end of the input also ends the game.
+- Nothing is saved. `quit` prints the seed and the level. Once a level from 1 to 5 is approved, and
+  until `retry` or `next`, it names the next level. The end of the input also ends the game.

@@ -61,8 +61,8 @@ a line is read as, and at the numbers behind the text.
 - That the other plain losses are noticed, which reason is given if several apply, and that the
   warning is printed just when a reason is found. A subtle loss isn't noticed.
 - The forecasts: the map's numbers for dusk, what `think` shows, and "Touch nothing, and you'll pass".
-- The map and all other text, including the sentence that a hint is put in and which reason a
-  refusal gives, and reading and printing lines.
+- The map and all other text, including the sentence that a hint is put in, which reason a
+  refusal gives, the level that `quit` names, and reading and printing lines.
 
 ## The code
 src/warren.stet has the rules. src/rulebook.stet states them again for the claims, and

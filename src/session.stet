@@ -121,7 +121,7 @@ fn Session.obey(edit self, command: Command) -> List<Text> {
     :next => @descend()
     :quit => {
       @is_over = true
-      paragraph("You cap the pen. To come back here: --seed {@seed} --level {@level.number()}")
+      paragraph("You cap the pen. {@bookmark()}")
     }
   }
 }
@@ -234,6 +234,14 @@ fn Session.way_onward(self) -> List<Text> {
       "The day is yours. Type NEXT to go deeper."
     }
   )
+}
+
+fn Session.bookmark(self) -> Text {
+  if @has_won() and @level.deeper() is some(deeper) {
+    "To go on from here: --seed {@seed} --level {deeper.number()}"
+  } else {
+    "To come back here: --seed {@seed} --level {@level.number()}"
+  }
 }
 
 fn Session.descend(edit self) -> List<Text> {
