@@ -4,8 +4,8 @@
 None.
 
 ## Rules that must always hold
-1. **Ink is permanent.** A chamber's figure is its population when I first walk in, and nothing
-   changes it afterward.
+1. **Ink is permanent.** A chamber's figure is its population when I first walk in. It changes
+   only if I go back to before it was written.
 2. **No rabbit is harmed or lost.** My tools only move rabbits, and the total only grows by births.
 3. **I can predict the breeding.** Kits come only at the bell, by the rule that the game states.
 4. **Every warren can be won.** Whatever the seed, the lines that `solution` prints bring it into
@@ -19,6 +19,10 @@ None.
 9. **I'm never told to give up on a day that I could still win.**
 10. **I'm told as soon as a chamber that I can't reach is bound to fail the audit.**
 11. **Every seed keeps its warrens and printed solutions,** from one version to the next.
+12. **Going back is exact.** Going back to a turn, by `retry` or by the lines that `quit` prints,
+    gives exactly the warren that I had then.
+13. **A hint sends me back to a win.** If I go straight back to where it says, and obey the hints
+    from there, I win.
 
 ## Other rules
 - Every move takes one turn. The bell rings after the turn's move, so a chamber that's entered on
@@ -51,6 +55,15 @@ None.
 - Of several mistakes in a line, the first is reported. Its words are all read before any move is tried.
 - A warren comes with three more carrots than its solution eats, and at least two turns that the
   solution spends waiting.
-- There's no undo. `retry` restarts the same warren, as often as you like.
-- Nothing is saved. `quit` prints the seed and the level. Once a level from 1 to 5 is approved, and
-  until `retry` or `next`, it names the next level. The end of the input also ends the game.
+- `diary` is free, by day and at dusk. It lists each turn on this form in `solution`'s words, with a
+  `wait` for each turn waited, and marks a figure that was written and a bell. Refused lines and
+  thoughts aren't in it. `retry` and a new level empty it.
+- There's no undo. `retry` restarts the same warren, as often as you like, and so does `retry 0`.
+- `retry 3` or `restart 3` repeats the first three turns, and forgets the later ones, with their ink
+  and any approval. The number has to be less than the turns taken. Anything but digits is a mistake.
+- When the day is announced as lost, when it can't see a way, and after a rejected audit, `hint`
+  names the latest earlier turn at which a hint would see a win, which may be 0. Where finding that
+  would take over five seconds or so, it may name an earlier one. The same lines get the same answer.
+- Nothing is saved. `quit` prints the seed and the level. After at least one turn, and before dusk,
+  it adds the lines that bring the day back. Once a level from 1 to 5 is approved, and until any
+  `retry` or `next`, it names the next level. The end of the input also ends the game.
