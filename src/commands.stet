@@ -8,6 +8,7 @@ pub type Command =
   | ask
   | hint
   | solution
+  | diary
   | undo
   | retry
   | next
@@ -24,7 +25,7 @@ pub fn parse(line: Str) -> Command {
 
   // These are never taken for moves.
   claim if typed.cut(' ').0 is "look" | "think" | "ask" | "help"
-      or typed is "hint" | "rules" | "solution" {
+      or typed is "hint" | "rules" | "solution" | "diary" {
     result is not :play(_)
   }
 
@@ -50,6 +51,7 @@ pub fn standing_alone(word: Str) -> Command? {
     "rules" => :rules
     "hint" => :hint
     "solution" => :solution
+    "diary" => :diary
     "undo" | "erase" => :undo
     "retry" | "restart" => :retry
     "next" => :next

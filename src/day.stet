@@ -1,11 +1,12 @@
 // Carries out a line of orders, and tells what happened.
 import ./commands
+import ./diary { Entry }
 import ./orders { Order }
 import ./puzzle { Site }
 import ./story
 import ./warren { Warren, can_follow, warning_is_final }
 
-pub data Played { warren: Warren, events: List<Text> }
+pub data Played { warren: Warren, events: List<Text>, entries: List<Entry> }
 
 // Works on a copy, so a line with one bad order can be thrown away whole, as can a daydream.
 pub fn play(start: Warren, sites: [Site], orders: [Order]) -> Played {
@@ -14,7 +15,7 @@ pub fn play(start: Warren, sites: [Site], orders: [Order]) -> Played {
   // No refusal is passed over.
   claim if succeeds { Warren.act never failed }
 
-  var warren = copy start, events = List<Text>()
+  var warren = copy start, events = List<Text>(), entries = List<Entry>()
   for order in orders {
     (action, times) = order.resolve(sites, warren)
     if action == :wait { events.push("You wait, and look official.") }
@@ -23,10 +24,11 @@ pub fn play(start: Warren, sites: [Site], orders: [Order]) -> Played {
       litters = warren.act(action)
       if story.action(sites, before, action) is some(event) { events.push(event) }
       if litters is some(kits) { events.push(story.bell(kits)) }
+      entries.push(Entry { before, move: action, has_bell: litters is not none })
     }
   }
 
-  Played { warren, events }
+  Played { warren, events, entries }
 }
 
 // The warren after a player types this line. Returns none if it isn't a line of moves, or has a

@@ -19,7 +19,7 @@ test "each order sees what the earlier ones did" {
 }
 
 test "waiting for the audit lets every bell ring" {
-  Played { warren, events } = played(courtship(2, 1), "audit")
+  Played { warren, events, .. } = played(courtship(2, 1), "audit")
   expect warren.is_dusk()
   expect events[1..] == List.filled(2, Text("* The bell rings. New kits: 1 in A, 1 in B."))
 }

@@ -31,6 +31,7 @@ pub const commands = """
     ask             question the residents
     hint            overhear a good next move
     solution        see one way to win this warren from the start
+    diary           list the turns that you have taken
     retry           start this warren again, with a fresh form
     next            go deeper, once the Auditor approves
     quit

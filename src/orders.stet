@@ -222,7 +222,7 @@ pub fn listing(moves: [Action]) -> List<Text> {
   spell_plan(moves).chunks(orders_per_line).map(chunk => "  {chunk.join(", ")}")
 }
 
-fn spell(action: Action) -> Text {
+pub fn spell(action: Action) -> Text {
   match action {
     :walk(to) => "go {letter(to)}"
     :wait => "wait"

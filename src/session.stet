@@ -2,6 +2,7 @@
 import unicode/wrapping
 import ./commands { Command }
 import ./day
+import ./diary { Entry }
 import ./levels { Level }
 import ./manual
 import ./map
@@ -22,6 +23,7 @@ pub type Session {
   level: Level,
   puzzle: Puzzle,
   warren: Warren,
+  entries: List<Entry> = [],  // the diary, which has one for each turn since dawn
   // The latest winning plan, as a move for each turn since dawn. Hints keep to it while it works,
   // since a fresh search might not find it again.
   plan: List<Action>,
@@ -108,11 +110,13 @@ fn Session.obey(edit self, command: Command) -> List<Text> {
     }
     :hint => @hint()
     :solution => ["From a fresh form, these lines pass:"] + orders.listing(@puzzle.solution)
+    :diary => diary.page(@entries)
     :undo => paragraph("The pen cannot be corrected. You may THINK first, or RETRY afterward.")
     :play(text) => @play(text)
     :crowded(word) => fail Mistake.needs_own_line(word)
     :retry => {
       @warren = @puzzle.start
+      @entries.clear()
       @plan = @puzzle.solution
       paragraph("You come back on a day exactly like this one, with a fresh form.")
         + [""]
@@ -145,6 +149,7 @@ fn Session.play(edit self, text: Str) -> List<Text> {
 
   played = day.play(@warren, @puzzle.sites, line)
   @warren = played.warren
+  @entries.extend(played.entries)
   events = played.events.flat_map(paragraph) + [""]
   if @warren.is_dusk() { return events + @audit() + [""] + @way_onward() }
   events + @map() + advice(@warren)

@@ -1,6 +1,9 @@
 import ./samples { corridor, square, waits }
 import ./warren { LostCause, Rabbits, Setup }
 
+// This wins level 1 of seed 1.
+const first_win = "lure 1 to B, wait 2, take 1, drop 1, wait 3, go B, go A, go C, go D, audit"
+
 fn Session.say(edit self, line: Str) -> Text { @respond(line).join(" ") }
 
 fn Session.win(edit self) -> Text {
@@ -65,7 +68,7 @@ test "figures that agree before dusk don't open the stairs" {
 
 test "quitting after a win names the next level, until the level is retried" {
   var game = Session.new(1, :topsoil)
-  _ = game.say("lure 1 to B, wait 2, take 1, drop 1, wait 3, go B, go A, go C, go D, audit")
+  _ = game.say(first_win)
   var retrying = copy game
   expect game.say("quit") == "You cap the pen. To go on from here: --seed 1 --level 2"
   _ = retrying.say("retry")
@@ -164,7 +167,7 @@ test "a free command that shares its line is named, and nothing is done" {
 
 const free_words: List<Text> = [
   "look", "l", "map", "inventory", "help", "?", "rules", "ask", "talk", "hint", "solution", "undo",
-  "erase", "retry", "restart", "next", "quit", "exit",
+  "erase", "retry", "restart", "next", "quit", "exit", "diary",
 ]
 
 // The @ stands for the command, with or without more words after it.
@@ -311,6 +314,65 @@ test "a sealed chamber that's short now may come right" {
   _ = game.say("take 3, go B, go C, lure 1 to D, go D, wake, wait 3, go C, go B, go A, drop 2")
   expect game.say("go B, collapse A").ends_with("the inked chambers end 1 short.")
   expect game.say("go C, drop 1, go E, go F, audit").contains("APPROVED")
+}
+
+test "the diary has each turn in the solution's words, and no thought or refused line" {
+  var game = Session.new(1, :topsoil)
+  expect game.respond("diary") == ["Your diary is blank."]
+  for line in [
+    "get all, wait, put all rabbits, south",
+    "think go A",
+    "go D",
+    "take all",
+    "wait, go D",
+    "drop all kits, wait 2",
+    "diary, go A",
+  ] {
+    _ = game.say(line)
+  }
+
+  expect game.respond("diary") == [
+    "Your diary:",
+    "   1  take 3",
+    "   2  wait",
+    "   3  drop 3",
+    "   4  go B (wrote 2, bell)",
+    "   5  take 3",
+    "   6  drop 1 kit",
+    "   7  wait",
+    "   8  wait (bell)",
+  ]
+}
+
+test "the diary can be read at dusk, until a fresh form empties it" {
+  var game = Session.new(1, :topsoil)
+  _ = game.say(first_win)
+  _ = game.say("wait")
+  expect game.respond("diary") == [
+    "Your diary:",
+    "   1  lure 1 to B",
+    "   2  wait",
+    "   3  wait",
+    "   4  take 1 (bell)",
+    "   5  drop 1",
+    "   6  wait",
+    "   7  wait",
+    "   8  wait (bell)",
+    "   9  go B (wrote 5)",
+    "  10  go A",
+    "  11  go C (wrote 1)",
+    "  12  go D (wrote 4)",
+  ]
+
+  _ = game.say(each("retry", "next"))
+  expect game.say("diary") == "Your diary is blank."
+}
+
+test "the diary marks a figure of nought, and has a wait for each turn before the audit" {
+  var game = Session.new(1, :topsoil)
+  _ = game.say("lure all from B, wait 7, B, audit")
+  expect game.respond("diary")[9..]
+    == ["   9  go B (wrote 0)", "  10  wait", "  11  wait", "  12  wait"]
 }
 
 test "asking twice gets two answers" {
