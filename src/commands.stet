@@ -10,7 +10,8 @@ pub type Command =
   | solution
   | diary
   | undo
-  | retry
+  | retry(turn: Size)  // 0 is dawn
+  | unclear_retry
   | next
   | quit
   | play(Text)
@@ -19,8 +20,14 @@ pub type Command =
 pub fn parse(line: Str) -> Command {
   spec typed = line.trim().lower_ascii()
 
-  // Nothing but these words starts a fresh form.
-  claim (result is :retry) == (typed is "retry" | "restart")
+  // Nothing but these words starts a fresh form, and only a number chooses a turn after dawn.
+  claim if typed is "retry" | "restart" { result == :retry(0) }
+  claim if result is :retry(turn) {
+    typed is "retry" | "restart"
+      or (typed.cut(' ') is ("retry" | "restart", some(number))
+        and number.trim().parse_size_clamped() == turn)
+  }
+
   claim (result is :next) == (typed == "next")
 
   // These are never taken for moves.
@@ -37,6 +44,11 @@ pub fn parse(line: Str) -> Command {
   if verb == "think" { return :think(rest else "") }
   command = standing_alone(verb) else return :play(text)
   if is_list(text) { return :crowded(verb) }
+  if command is :retry(_) and rest is some(number) {
+    // A number that's too large to hold is still a turn that the player hasn't got past.
+    return :retry(number.trim().parse_size_clamped() else return :unclear_retry)
+  }
+
   if rest is none or command is :look | :help | :ask { command } else { :play(text) }
 }
 
@@ -53,7 +65,7 @@ pub fn standing_alone(word: Str) -> Command? {
     "solution" => :solution
     "diary" => :diary
     "undo" | "erase" => :undo
-    "retry" | "restart" => :retry
+    "retry" | "restart" => :retry(0)
     "next" => :next
     "quit" | "exit" => :quit
     else => none

@@ -33,6 +33,7 @@ pub const commands = """
     solution        see one way to win this warren from the start
     diary           list the turns that you have taken
     retry           start this warren again, with a fresh form
+    retry 3         the same, and repeat the first three turns in your diary
     next            go deeper, once the Auditor approves
     quit
   """

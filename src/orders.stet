@@ -37,6 +37,7 @@ pub type Mistake =
   | no_count
   | needs_own_line(word: Text)
   | solid_earth(Direction)
+  | turn_not_passed
 
 const orders_per_line = 4
 

@@ -49,8 +49,10 @@ pub fn Session.respond(edit self, line: Str) -> List<Text> {
   spec command = commands.parse(line)
 
   // No line rewrites a figure or loses a rabbit, unless it starts a fresh form.
-  claim if command is :retry {
+  claim if command is :retry(0) {
     @warren == old @puzzle.start and @level == old @level
+  } else if command is :retry(turn) and turn < old @entries.size {
+    @warren == (old @entries)[turn].before and @level == old @level
   } else if command is :next and (old @warren).is_approved() and old @level != :bedrock {
     @warren == @puzzle.start and Int(@level) == Int(old @level) + 1
   } else {
@@ -58,7 +60,7 @@ pub fn Session.respond(edit self, line: Str) -> List<Text> {
   }
 
   // Only a line of moves that's carried out whole takes any time.
-  claim if command is not (:retry | :next)
+  claim if command is not (:retry(_) | :next)
       and day.after_line(old @warren, old @puzzle.sites, line) is none {
     @warren == old @warren
   }
@@ -80,9 +82,19 @@ fn Session.obey(edit self, command: Command) -> List<Text> {
   spec was_approved = (old @warren).is_approved()
 
   // Looking, thinking and making mistakes cost no time, and change nothing in the warren.
-  claim if fails or command is not (:play(_) | :retry | :next) { identical(@warren, old @warren) }
+  claim if fails or command is not (:play(_) | :retry(_) | :next) {
+    identical(@warren, old @warren)
+  }
+
   claim if command is not :next { @level == old @level and @puzzle == old @puzzle }
-  claim if command is :retry { succeeds and @warren == old @puzzle.start }
+  claim if command is :retry(0) {
+    succeeds and @warren == old @puzzle.start
+  } else if command is :retry(turn) and turn < old @entries.size {
+    succeeds and @warren == (old @entries)[turn].before
+  } else if command is :retry(_) {
+    fails
+  }
+
   claim if command is :next and was_approved and old @level != :bedrock {
     succeeds and @warren == @puzzle.start and Int(@level) == Int(old @level) + 1
   } else if command is :next {
@@ -111,10 +123,12 @@ fn Session.obey(edit self, command: Command) -> List<Text> {
     :hint => @hint()
     :solution => ["From a fresh form, these lines pass:"] + orders.listing(@puzzle.solution)
     :diary => diary.page(@entries)
-    :undo => paragraph("The pen cannot be corrected. You may THINK first, or RETRY afterward.")
+    :undo => paragraph(
+      "The pen cannot be corrected. You may THINK first, or RETRY afterward. DIARY lists your turns, and RETRY 3 repeats the first three on a fresh form."
+    )
     :play(text) => @play(text)
     :crowded(word) => fail Mistake.needs_own_line(word)
-    :retry => {
+    :retry(0) => {
       @warren = @puzzle.start
       @entries.clear()
       @plan = @puzzle.solution
@@ -122,6 +136,8 @@ fn Session.obey(edit self, command: Command) -> List<Text> {
         + [""]
         + @arrival()
     }
+    :retry(turn) => @go_back(turn)
+    :unclear_retry => fail Mistake.usage("retry 3")
     :next => @descend()
     :quit => {
       @is_over = true
@@ -153,6 +169,16 @@ fn Session.play(edit self, text: Str) -> List<Text> {
   events = played.events.flat_map(paragraph) + [""]
   if @warren.is_dusk() { return events + @audit() + [""] + @way_onward() }
   events + @map() + advice(@warren)
+}
+
+fn Session.go_back(edit self, turn: Size) -> List<Text> {
+  if turn >= @entries.size { fail Mistake.turn_not_passed }
+  @warren = @entries[turn].before
+  @entries.truncate(turn)
+  paragraph("You come back on a day exactly like this one, and repeat it as far as turn {turn}.")
+    + [""]
+    + @map()
+    + advice(@warren)
 }
 
 fn Session.think(self, text: Str) -> List<Text> {

@@ -316,20 +316,20 @@ test "a sealed chamber that's short now may come right" {
   expect game.say("go C, drop 1, go E, go F, audit").contains("APPROVED")
 }
 
+const wordy_day: List<Text> = [
+  "get all, wait, put all rabbits, south",
+  "think go A",
+  "go D",
+  "take all",
+  "wait, go D",
+  "drop all kits, wait 2",
+  "diary, go A",
+]
+
 test "the diary has each turn in the solution's words, and no thought or refused line" {
   var game = Session.new(1, :topsoil)
   expect game.respond("diary") == ["Your diary is blank."]
-  for line in [
-    "get all, wait, put all rabbits, south",
-    "think go A",
-    "go D",
-    "take all",
-    "wait, go D",
-    "drop all kits, wait 2",
-    "diary, go A",
-  ] {
-    _ = game.say(line)
-  }
+  for line in wordy_day { _ = game.say(line) }
 
   expect game.respond("diary") == [
     "Your diary:",
@@ -375,6 +375,85 @@ test "the diary marks a figure of nought, and has a wait for each turn before th
     == ["   9  go B (wrote 0)", "  10  wait", "  11  wait", "  12  wait"]
 }
 
+fn repeated_to(turn: Int) -> Text {
+  "You come back on a day exactly like this one, and repeat it as far as turn {turn}."
+}
+
+test "retry with a number can stop partway through a wait, and forgets the later ink" {
+  var game = Session.new(1, :topsoil), direct = Session.new(1, :topsoil)
+  expect game.say("wait 5, go B").contains("write 3 on the form")
+  _ = direct.say("wait 2")
+  line = each("retry 2", "restart 2", " RETRY   02 ", "retry 00000000000000000000002")
+  expect game.respond(line) == [repeated_to(2), ""] + direct.respond("look")
+  expect game == direct
+  _ = game.say("go B")
+  expect game.respond("diary")
+    == ["Your diary:", "   1  wait", "   2  wait", "   3  go B (wrote 2)"]
+}
+
+test "retry 0 is just retry" {
+  var game = Session.new(1, :topsoil)
+  _ = game.say(each("look", "wait 3", first_win))
+  var plain = copy game
+  expect game.respond(each("retry 0", "restart 000")) == plain.respond("retry")
+  expect game == Session.new(1, :topsoil)
+}
+
+test "retry refuses a turn that isn't past, and anything but digits" {
+  var game = Session.new(1, :topsoil)
+  not_past = "You haven't got past that turn. Try DIARY. (No time has passed.)"
+  expect game.say("retry 1") == not_past
+  _ = game.say("wait 3")
+  before = copy game
+  for number in ["3", "4", "72057594037927937", "18446744073709551617", "9".repeat(23)] {
+    expect game.say("retry {number}") == not_past
+  }
+
+  for words in ["soon", "-1", "+1", "1 2", "1.0", "1_0", "the 1", "{"9".repeat(23)}x", "２"] {
+    expect game.say("restart {words}") == "Put it like this: retry 3 (No time has passed.)"
+  }
+
+  for line in ["retry 1, wait", "retry 0;", "retry soon, wait", "wait, retry 1"] {
+    expect game.say(line) == own_line("RETRY")
+  }
+
+  expect game == before
+}
+
+test "going back forgets an approval" {
+  var game = Session.new(1, :topsoil)
+  _ = game.say(first_win)
+  expect game.say("retry 12").starts_with("You haven't got past")
+  expect game.say("restart 8").starts_with(repeated_to(8))
+  expect game.say("next").contains("The stairs are closed")
+  expect game.say("quit").contains("To come back here: --seed 1 --level 1")
+}
+
+test "going back gives the warning or advice that the move did" {
+  var game = Session.new(43, :clay)
+  (moves, advice) = each(
+    ("collapse B", "sealed behind rubble"),
+    (
+      "take 3, b, c, lure 1 to d, d, wake, wait 3, c, b, a, drop 2, b, collapse a, c, drop 1, e, f",
+      "Touch nothing",
+    ),
+  )
+
+  reply = game.respond(moves)
+  turn = game.warren.turn
+  _ = game.say("audit")
+  expect game.respond("retry {turn}") == [repeated_to(turn)] + reply[(reply.find("") else 0)..]
+  expect reply.join(" ").contains(advice)
+}
+
+test "undo and help point to the diary and to going back" {
+  var game = Session.new(1, :topsoil)
+  _ = game.say("wait")
+  before = copy game
+  reply = game.say(each("undo", "erase", "help")).lower_ascii()
+  expect reply.contains("diary") and reply.contains("retry 3") and game == before
+}
+
 test "asking twice gets two answers" {
   var game = Session.new(1, :topsoil)
   first = game.say("ask")
@@ -409,12 +488,14 @@ test "the advice fits the warren, both after a move and in thought" (
     var game = copy dealt
     solution = orders.spell_plan(game.puzzle.solution)
     for line in solution[..Int(kept) % solution.size] { game.check_advice(line) }
-    for (detour, way) in picks {
-      ways = game.warren.neighbors(game.warren.here)
-      toward = if ways.is_empty() { 0 } else { ways[Int(way) % ways.size] }
-      game.check_advice(detours[Int(detour) % detours.size].replace("@", "{map.letter(toward)}"))
-    }
+    for (pick, way) in picks { game.check_advice(game.detour(pick, way)) }
   }
+}
+
+fn Session.detour(self, pick: u8, way: u8) -> Text {
+  ways = @warren.neighbors(@warren.here)
+  toward = if ways.is_empty() { 0 } else { ways[Int(way) % ways.size] }
+  detours[Int(pick) % detours.size].replace("@", "{map.letter(toward)}")
 }
 
 fn Session.check_advice(edit self, line: Str) {
@@ -434,6 +515,37 @@ fn Session.check_advice(edit self, line: Str) {
   expect reply.contains("Touch nothing") == is_approved
   expect thought.contains("That would pass") == is_approved
   expect not (is_approved and reply.contains("RETRY"))
+}
+
+type Step = stray(u8, u8) | go_back(u8)
+
+// `past` has the warren at each turn on this form. Only a wait takes several turns at once.
+test "going back gives the warren that the player had then" (steps: List<Step>) {
+  for dealt in dealt_games {
+    var game = copy dealt, past: List<Warren> = [dealt.warren]
+    for step in steps {
+      match step {
+        :stray(pick, way) => {
+          _ = game.say(game.detour(pick, way))
+          while past.size < game.warren.turn {
+            var idle = copy past[past.size - 1]
+            _ = idle.act(:wait)
+            past.push(idle)
+          }
+
+          if past.size == game.warren.turn { past.push(game.warren) }
+        }
+        :go_back(pick) => {
+          turn = Int(pick) % (past.size + 1)
+          _ = game.say("retry {turn}")
+          past.truncate(turn + 1)
+        }
+      }
+
+      expect game.warren == past[past.size - 1]
+      expect game.respond("diary").size == past.size
+    }
+  }
 }
 
 table Word | text: Str {

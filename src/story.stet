@@ -101,6 +101,7 @@ pub fn mistake(mistake: Mistake) -> Text {
     :no_count => "How many? Give a number, or say \"all\"."
     :needs_own_line(word) => "{word.upper_ascii()} goes on a line of its own, with no commas."
     :solid_earth(direction) => "To the {direction.name} there's only earth."
+    :turn_not_passed => "You haven't got past that turn. Try DIARY."
   }
 }
 
