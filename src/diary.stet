@@ -7,6 +7,8 @@ const number_width = 4
 // One turn, with the warren as it was just before the move.
 pub data Entry { before: Warren, move: Action, has_bell: Bool }
 
+pub fn moves(entries: [Entry]) -> List<Action> { entries.map(entry => entry.move) }
+
 pub fn page(entries: [Entry]) -> List<Text> {
   if entries.is_empty() { return ["Your diary is blank."] }
   ["Your diary:"] + entries.map(entry => entry.line())

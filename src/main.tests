@@ -11,7 +11,7 @@ test "the game answers each line as it arrives, and stops at quit" with scenario
     expect becomes_true(1s, () => game.stdout().contains("11 turns to dusk"))
     game.type_text("quit\n")
     expect game.wait_for_exit(1s) == 0
-    expect game.stdout().ends_with("--seed 1 --level 1\n\n")
+    expect game.stdout().ends_with("--seed 1 --level 1\nThen type:\n  wait\n\n")
   })
 }
 

@@ -198,29 +198,24 @@ pub fn can_spell(action: Action, warren: Warren) -> Bool {
   party.grown == 0 or party.kits == 0 or party.grown >= source.grown
 }
 
-// What to type for the solver's moves, ending with the audit. A run of waits is one order.
-pub fn spell_plan(moves: [Action]) -> List<Text> {
-  var phrases = List<Text>(), waits = 0
-  for move in moves {
-    if move == :wait {
-      waits += 1
-      continue
-    }
-
-    if waits > 0 {
-      phrases.push(if waits == 1 { "wait" } else { "wait {waits}" })
-    }
-
-    waits = 0
-    phrases.push(spell(move))
-  }
-
-  phrases + ["audit"]
+// What to type for just these moves. A run of waits is one order.
+pub fn spell_moves(moves: [Action]) -> List<Text> {
+  moves.chunks_by(move => move).flat_map(run => {
+    if run[0] == :wait and run.size > 1 { ["wait {run.size}"] } else { run.map(spell) }
+  })
 }
 
+// What to type for the solver's moves, ending with the audit, which does the last of the waiting.
+pub fn spell_plan(moves: [Action]) -> List<Text> {
+  last = moves.find_last_where(move => move != :wait) else return ["audit"]
+  spell_moves(moves[..last + 1]) + ["audit"]
+}
+
+pub fn listing(moves: [Action]) -> List<Text> { lay_out(spell_plan(moves)) }
+
 // Breaks lines only between orders, so that each can be typed as it stands.
-pub fn listing(moves: [Action]) -> List<Text> {
-  spell_plan(moves).chunks(orders_per_line).map(chunk => "  {chunk.join(", ")}")
+pub fn lay_out(phrases: [Text]) -> List<Text> {
+  phrases.chunks(orders_per_line).map(chunk => "  {chunk.join(", ")}")
 }
 
 pub fn spell(action: Action) -> Text {

@@ -62,6 +62,9 @@ test "a spelled action reads back as itself" {
 expect spell_plan([:wait, :wait, :wake, :wait, :walk(1), :wait])
   == ["wait 2", "wake", "wait", "go B", "audit"]
 
+expect spell_plan([:wait, :wait]) == ["audit"]
+expect spell_moves([:wait, :gong, :gong, :wait, :wait]) == ["wait", "gong", "gong", "wait 2"]
+
 const verbs: List<Text> = [
   "go", "collapse", "take", "drop", "lure", "wake", "hush", "gong", "wait", "audit",
 ]

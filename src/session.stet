@@ -141,7 +141,7 @@ fn Session.obey(edit self, command: Command) -> List<Text> {
     :next => @descend()
     :quit => {
       @is_over = true
-      paragraph("You cap the pen. {@bookmark()}")
+      paragraph("You cap the pen. {@bookmark()}") + @way_back()
     }
   }
 }
@@ -273,6 +273,12 @@ fn Session.bookmark(self) -> Text {
   } else {
     "To come back here: --seed {@seed} --level {@level.number()}"
   }
+}
+
+// The lines that bring back a day that's under way.
+fn Session.way_back(self) -> List<Text> {
+  if @entries.is_empty() or @warren.is_dusk() { return [] }
+  ["Then type:"] + orders.lay_out(orders.spell_moves(diary.moves(@entries)))
 }
 
 fn Session.descend(edit self) -> List<Text> {

@@ -87,7 +87,7 @@ test "quit names the level that the player has yet to win, or else the deepest" 
     is_approved = game.say(line).contains("APPROVED") or (is_approved and line != "retry")
   }
 
-  expect game.say("quit").ends_with(
+  expect game.respond("quit")[0].ends_with(
     if is_approved and level != :bedrock {
       "To go on from here: --seed -5 --level {level.number() + 1}"
     } else {
@@ -446,6 +446,28 @@ test "going back gives the warning or advice that the move did" {
   expect reply.join(" ").contains(advice)
 }
 
+test "quit lists the turns so far, with each run of waits as one order" {
+  var game = Session.new(1, :topsoil)
+  (lines, listed): (List<Text>, List<Text>) = each(
+    (wordy_day, ["  take 3, wait, drop 3, go B", "  take 3, drop 1 kit, wait 2"]),
+    ([first_win, "restart 8"], ["  lure 1 to B, wait 2, take 1, drop 1", "  wait 3"]),
+    (["wait 5, go B", "retry 2", "go B"], ["  wait 2, go B"]),
+    (["wait", "wait 10"], ["  wait 11"]),
+    (["wait"], ["  wait"]),
+  )
+
+  for line in lines { _ = game.say(line) }
+  expect game.respond("quit")
+    == ["You cap the pen. To come back here: --seed 1 --level 1", "Then type:"] + listed
+}
+
+test "quit lists nothing at dawn or at dusk" {
+  var game = Session.new(1, :topsoil)
+  _ = game.say("wait 3")
+  _ = game.say(each("retry 0", "audit", "wait 9"))
+  expect game.respond("quit") == ["You cap the pen. To come back here: --seed 1 --level 1"]
+}
+
 test "undo and help point to the diary and to going back" {
   var game = Session.new(1, :topsoil)
   _ = game.say("wait")
@@ -469,7 +491,7 @@ test "an adventurer's habits get an answer" {
 
 const detours: List<Text> = [
   "wait", "wait 3", "take", "drop all", "wake", "hush", "gong", "go @", "lure 1 to @",
-  "lure all from @", "collapse @",
+  "lure all from @", "collapse @", "take all", "take kit", "drop 2", "lure all kits to @",
 ]
 
 // The deeper levels are too slow to deal for each run, and add no cause of their own.
@@ -520,7 +542,7 @@ fn Session.check_advice(edit self, line: Str) {
 type Step = stray(u8, u8) | go_back(u8)
 
 // `past` has the warren at each turn on this form. Only a wait takes several turns at once.
-test "going back gives the warren that the player had then" (steps: List<Step>) {
+test "retry and the lines from quit give the warren that the player had then" (steps: List<Step>) {
   for dealt in dealt_games {
     var game = copy dealt, past: List<Warren> = [dealt.warren]
     for step in steps {
@@ -544,8 +566,19 @@ test "going back gives the warren that the player had then" (steps: List<Step>) 
 
       expect game.warren == past[past.size - 1]
       expect game.respond("diary").size == past.size
+      if not game.warren.is_dusk() { expect game.resumed_from(dealt).warren == game.warren }
     }
   }
+}
+
+// Quits, and types the lines that are printed into a new sitting.
+fn Session.resumed_from(self, dealt: Session) -> Session {
+  var quitter = copy self, resumed = copy dealt
+  for line in quitter.respond("quit") {
+    if line.starts_with("  ") { _ = resumed.say(line) }
+  }
+
+  resumed
 }
 
 table Word | text: Str {
