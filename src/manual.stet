@@ -29,7 +29,7 @@ pub const commands = """
     rules           how rabbits breed, and how to read the map
     think go B, ... see the map as it would be after some moves
     ask             question the residents
-    hint            overhear a good next move
+    hint            overhear a good next move, or a turn to go back to
     solution        see one way to win this warren from the start
     diary           list the turns that you have taken
     retry           start this warren again, with a fresh form

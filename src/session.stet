@@ -3,20 +3,17 @@ import unicode/wrapping
 import ./commands { Command }
 import ./day
 import ./diary { Entry }
+import ./hints { passes_untouched }
 import ./levels { Level }
 import ./manual
 import ./map
 import ./orders { Mistake }
 import ./puzzle { Puzzle }
 import ./residents
-import ./solver
 import ./story
 import ./warren { Action, Refusal, Warren, can_follow }
 
 const page_width = 79.0
-
-// A hint tries these searches in turn, from the quickest to the most thorough.
-const hint_widths: List<Size> = [2, 8, 32]
 
 pub type Session {
   seed: Int,
@@ -25,7 +22,7 @@ pub type Session {
   warren: Warren,
   entries: List<Entry> = [],  // the diary, which has one for each turn since dawn
   // The latest winning plan, as a move for each turn since dawn. Hints keep to it while it works,
-  // since a fresh search might not find it again.
+  // since a fresh search might not find it again. Going back keeps it, except to dawn.
   plan: List<Action>,
   times_asked: Size = 0,
   pub readonly is_over: Bool = false,
@@ -202,42 +199,28 @@ fn Session.think(self, text: Str) -> List<Text> {
 }
 
 fn Session.hint(edit self) -> List<Text> {
-  if @warren.is_dusk() { return @way_onward() }
-  if @warren.lost_cause() is not none or passes_untouched(@warren) { return advice(@warren) }
+  if @has_won() { return @way_onward() }
+  if @warren.is_dusk() { return @send_back("The day is over.") }
+  if @warren.lost_cause() is some(cause) { return @send_back(story.lost_cause(cause)) }
+  if passes_untouched(@warren) { return advice(@warren) }
 
-  moves = @winning_moves() else return paragraph(
-    "An old rabbit studies your form for a long time. \"There may be a way, dear, but I can't see it. There's always RETRY.\""
+  moves = hints.winning_moves(@warren, @puzzle.sites, @plan) else return @send_back(
+    "An old rabbit studies your form for a long time. \"There may be a way, dear, but I can't see it.\""
   )
 
-  @plan = List.filled(@warren.turn, Action.wait) + moves
+  @plan = diary.moves(@entries) + moves
   step = orders.spell_plan(moves)[0]
   paragraph("An old rabbit murmurs, to nobody: \"If it were me, which it isn't, I'd {step}.\"")
 }
 
-fn Session.winning_moves(self) -> List<Action>? {
-  claim if result is some(moves) { @wins_as_hinted(moves) }
-
-  if @warren.turn < @plan.size and @wins_as_hinted(@plan[@warren.turn..]) {
-    return copy @plan[@warren.turn..]
-  }
-
-  for width in hint_widths {
-    if solver.solve(@warren, width) is some(moves) and @wins_as_hinted(moves) { return moves }
-  }
-
-  none
+fn Session.send_back(self, reason: Str) -> List<Text> {
+  turn = hints.turn_to_go_back_to(@entries, @puzzle.sites, @plan)
+  paragraph("{reason} RETRY {turn} takes you back to a day that can still be won.")
 }
-
-// Whether the moves win when they're typed in the words that hints give them, one to a line.
-fn Session.wins_as_hinted(self, moves: [Action]) -> Bool {
-  day.won_by_typing(@warren, @puzzle.sites, orders.spell_plan(moves)) is not none
-}
-
-fn passes_untouched(warren: Warren) -> Bool { solver.wins(warren, []) }
 
 fn advice(warren: Warren) -> List<Text> {
   if warren.lost_cause() is some(cause) {
-    return paragraph("{story.lost_cause(cause)} You may RETRY, or face the AUDIT.")
+    return paragraph("{story.lost_cause(cause)} You may RETRY, ask for a HINT, or face the AUDIT.")
   }
 
   if passes_untouched(warren) {
@@ -258,7 +241,7 @@ fn Session.audit(self) -> List<Text> {
 fn Session.way_onward(self) -> List<Text> {
   paragraph(
     if not @has_won() {
-      "The day is over. Type RETRY for a fresh form, or SOLUTION to peek."
+      "The day is over. Type RETRY for a fresh form, HINT for a turn to go back to, or SOLUTION to peek."
     } else if @level.deeper() is none {
       "The day is yours. Type NEXT to hand in the census."
     } else {

@@ -1,4 +1,5 @@
 import ./samples { corridor, square, waits }
+import ./solver
 import ./warren { LostCause, Rabbits, Setup }
 
 // This wins level 1 of seed 1.
@@ -290,13 +291,19 @@ test "a hint admits it when the day is lost" {
   expect game.say("hint").contains("I can't see it")
 }
 
+fn back_to(turn: Int) -> Text {
+  "RETRY {turn} takes you back to a day that can still be won."
+}
+
+const cant_see = "An old rabbit studies your form for a long time. \"There may be a way, dear, but I can't see it.\""
+
 const behind_rubble = "A chamber behind the rubble won't match its figure at dusk."
 
 test "a sealed chamber that agrees now, and will be over at dusk, loses the day" {
   var game = Session.new(1, :topsoil)
-  warning = "{behind_rubble} You may RETRY, or face the AUDIT."
+  warning = "{behind_rubble} You may RETRY, ask for a HINT, or face the AUDIT."
   expect game.say("go B, go A, collapse B").ends_with(warning)
-  expect game.say("hint") == warning
+  expect game.say("hint") == "{behind_rubble} {back_to(2)}"
 }
 
 test "thinking warns of a sealed chamber that will be short, or was never counted" {
@@ -375,6 +382,9 @@ test "the diary marks a figure of nought, and has a wait for each turn before th
     == ["   9  go B (wrote 0)", "  10  wait", "  11  wait", "  12  wait"]
 }
 
+// These are the first 15 turns of a win for level 3 of seed 43.
+const clay_start = "take 3, b, c, lure 1 to d, d, wake, wait 3, c, b, a, drop 2, b, collapse a"
+
 fn repeated_to(turn: Int) -> Text {
   "You come back on a day exactly like this one, and repeat it as far as turn {turn}."
 }
@@ -431,19 +441,87 @@ test "going back forgets an approval" {
 
 test "going back gives the warning or advice that the move did" {
   var game = Session.new(43, :clay)
-  (moves, advice) = each(
-    ("collapse B", "sealed behind rubble"),
-    (
-      "take 3, b, c, lure 1 to d, d, wake, wait 3, c, b, a, drop 2, b, collapse a, c, drop 1, e, f",
-      "Touch nothing",
-    ),
-  )
+  (moves, advice) =
+    each(("collapse B", "sealed behind rubble"), ("{clay_start}, c, drop 1, e, f", "Touch nothing"))
 
   reply = game.respond(moves)
   turn = game.warren.turn
   _ = game.say("audit")
   expect game.respond("retry {turn}") == [repeated_to(turn)] + reply[(reply.find("") else 0)..]
   expect reply.join(" ").contains(advice)
+}
+
+test "a hint names the last turn that could be won" {
+  (seed, level, lines, reply): (Int, Level, List<Text>, Text) = each(
+    (
+      1,
+      :topsoil,
+      ["lure 1 to B, wait 2, take 1, drop 1, wait 3, go B, audit"],
+      "The day is over. {back_to(9)}",
+    ),
+    (
+      1,
+      :topsoil,
+      ["collapse B, wait 2", "retry 1"],
+      "A chamber that you haven't counted is sealed behind rubble. {back_to(0)}",
+    ),
+    (43, :clay, ["{clay_start}, c, lure 1 to d"], "{cant_see} {back_to(16)}"),
+    (43, :clay, ["{clay_start}, c, drop 1, e, f, lure 1 to e"], "The day is over. {back_to(19)}"),
+  )
+
+  var game = Session.new(seed, level)
+  for line in lines { _ = game.say(line) }
+  before = copy game
+  expect game.say("hint") == reply
+  expect game == before
+}
+
+test "a rejected day points to the hint, and an approved one needs none" {
+  var game = Session.new(1, :topsoil)
+  day_over = "The day is over. Type RETRY for a fresh form, HINT for a turn to go back to, or SOLUTION to peek."
+
+  expect game.say("audit").ends_with(day_over)
+  expect game.say("wait") == day_over and game.say("think wait") == day_over
+  _ = game.say("retry")
+  _ = game.say(first_win)
+  expect game.say("hint") == "The day is yours. Type NEXT to go deeper."
+}
+
+// The turn that a hint sends the player back to, if it does.
+fn Session.hinted_turn(edit self) -> Int? {
+  (_, rest) = @say("hint").cut_text("RETRY ")
+  (try rest).cut(' ').0.to_int()
+}
+
+// Hints along the way replace the kept plan, and going back leaves it behind.
+test "a hint sends the player to the latest turn that has a hint, and the hints win from there" (
+  steps: List<(Step, Bool)>,
+) {
+  set_time_limit(120s)
+  for dealt in dealt_games[..2] {
+    var game = copy dealt
+    for (step, asks) in steps.first_items(12) {
+      _ = game.say(match step {
+        :stray(pick, way) => game.detour(pick, way)
+        :go_back(pick) => "retry {Int(pick) % (game.warren.turn + 1)}"
+      })
+
+      if asks { _ = game.say("hint") }
+    }
+
+    if game.hinted_turn() is none { _ = game.say("audit") }
+    if game.has_won() { continue }
+    turn = game.hinted_turn() else panic("a lost day got no turn to go back to")
+    for later in turn + 1..game.warren.turn {
+      var nearer = copy game
+      _ = nearer.say("retry {later}")
+      expect nearer.hinted_turn() == turn
+    }
+
+    expect game.say("retry {turn}").starts_with("You come back")
+    game.follow_hints()
+    expect game.has_won()
+  }
 }
 
 test "quit lists the turns so far, with each run of waits as one order" {
