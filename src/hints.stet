@@ -3,29 +3,40 @@ import ./day
 import ./diary { Entry }
 import ./orders
 import ./puzzle { Site }
-import ./solver
+import ./solver { Search }
 import ./warren { Action, Warren }
 
 // A hint tries these searches in turn, from the quickest to the most thorough.
 const widths: List<Size> = [2, 8, 32]
 
+// This much of the solver's effort takes about five seconds. A clock would make the answers vary.
+const full_patience = 3_500_000
+
 pub fn passes_untouched(warren: Warren) -> Bool { solver.wins(warren, []) }
 
-// Keeps to the plan, which has a move for each turn since dawn, if the rest of it still wins.
 pub fn winning_moves(warren: Warren, sites: [Site], plan: [Action]) -> List<Action>? {
   claim if result is some(moves) { wins_as_hinted(warren, sites, moves) }
 
+  look_ahead(warren, sites, plan, widths.size).moves
+}
+
+// Keeps to the plan, which has a move for each turn since dawn, if the rest of it still wins.
+// Otherwise tries up to this many searches.
+fn look_ahead(warren: Warren, sites: [Site], plan: [Action], searches: Size) -> Search {
   if warren.turn < plan.size and wins_as_hinted(warren, sites, plan[warren.turn..]) {
-    return copy plan[warren.turn..]
+    return Search { moves: copy plan[warren.turn..], effort: 0 }
   }
 
-  for width in widths {
-    if solver.solve(warren, width) is some(moves) and wins_as_hinted(warren, sites, moves) {
-      return moves
+  var effort = 0
+  for width in widths[..searches] {
+    found = solver.search(warren, width)
+    effort += found.effort
+    if found.moves is some(moves) and wins_as_hinted(warren, sites, moves) {
+      return Search { moves, effort }
     }
   }
 
-  none
+  Search { moves: none, effort }
 }
 
 // Whether the moves win when they're typed in the words that hints give them, one to a line.
@@ -33,13 +44,23 @@ fn wins_as_hinted(warren: Warren, sites: [Site], moves: [Action]) -> Bool {
   day.won_by_typing(warren, sites, orders.spell_plan(moves)) is not none
 }
 
-// The latest turn in the diary at which a hint would see a win. Dawn needs no search, since going
-// back there brings back the solution.
-pub fn turn_to_go_back_to(entries: [Entry], sites: [Site], plan: [Action]) -> Size {
+// The latest turn in the diary at which a hint would see a win. Once patience has run out, a turn
+// gets only the quickest search, so the answer may be an earlier one. Dawn needs no search, since
+// going back there brings back the solution.
+pub fn turn_to_go_back_to(
+  entries: [Entry],
+  sites: [Site],
+  plan: [Action],
+  patience: Int = full_patience,
+) -> Size {
+  var effort = 0
   for turn in reverse 1..entries.size {
     warren = entries[turn].before
     if warren.lost_cause() is not none { continue }
-    if passes_untouched(warren) or winning_moves(warren, sites, plan) is not none { return turn }
+    if passes_untouched(warren) { return turn }
+    found = look_ahead(warren, sites, plan, if effort < patience { widths.size } else { 1 })
+    if found.moves is not none { return turn }
+    effort += found.effort
   }
 
   0

@@ -28,16 +28,30 @@ pub fn wins(start: Warren, moves: [Action]) -> Bool {
 pub fn solve(start: Warren, width: Size) -> List<Action>? {
   claim if result is some(moves) { wins(start, moves) }
 
+  search(start, width).moves
+}
+
+// `effort` counts the attempts that were weighed. It stands in for time, and is the same every run.
+pub data Search { moves: List<Action>?, effort: Int }
+
+pub fn search(start: Warren, width: Size) -> Search {
+  claim if result.moves is some(moves) { wins(start, moves) }
+
   var beam: List<Attempt> = [Attempt { warren: start, moves: [], error: error_at_dusk(start) }]
+  var effort = 0
   while not beam.is_empty() {
     for attempt in beam {
-      if attempt.error == 0 and wins(start, attempt.moves) { return tidy(start, attempt.moves) }
+      if attempt.error == 0 and wins(start, attempt.moves) {
+        return Search { moves: tidy(start, attempt.moves), effort }
+      }
     }
 
-    beam = most_promising(one_turn_later(beam), width)
+    attempts = one_turn_later(beam)
+    effort += attempts.size
+    beam = most_promising(attempts, width)
   }
 
-  none
+  Search { moves: none, effort }
 }
 
 // Replaces needless moves with waits, one or two at a time, since a detour is two moves.

@@ -45,3 +45,7 @@ fi
 { yes 'wait,' | head -n 1000000 | tr -d '\n'; printf '\nlook\n'; } | "$PROGRAM" --seed 1 > long
 grep -q "aren't that many turns" long
 [ "$(grep -c '12 turns to dusk' long)" = 2 ]
+
+# So is a turn of a million digits.
+{ printf 'wait 3\nretry '; yes 9 | head -n 1000000 | tr -d '\n'; echo; } | "$PROGRAM" --seed 1 > long
+grep -q "haven't got past that turn" long
