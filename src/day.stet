@@ -1,6 +1,6 @@
 // Carries out a line of orders, and tells what happened.
 import ./commands
-import ./diary { Entry }
+import ./diary { Entry, records }
 import ./orders { Order }
 import ./puzzle { Site }
 import ./story
@@ -11,15 +11,20 @@ pub data Played { warren: Warren, events: List<Text>, entries: List<Entry> }
 // Works on a copy, so a line with one bad order can be thrown away whole, as can a daydream.
 pub fn play(start: Warren, sites: [Site], orders: [Order]) -> Played {
   claim if succeeds { can_follow(start, result.warren) }
+  claim if succeeds { records(result.entries, start, result.warren) }
 
   // No refusal is passed over.
   claim if succeeds { Warren.act never failed }
 
   var warren = copy start, events = List<Text>(), entries = List<Entry>()
   for order in orders {
+    invariant records(entries, start, warren)
+
     (action, times) = order.resolve(sites, warren)
     if action == :wait { events.push("You wait, and look official.") }
     for _ in 0..times {
+      invariant records(entries, start, warren)
+
       before = copy warren
       litters = warren.act(action)
       if story.action(sites, before, action) is some(event) { events.push(event) }

@@ -1,11 +1,34 @@
 // The turns that have been taken on this form, and how they're shown.
 import ./orders
-import ./warren { Action, Warren }
+import ./warren { Action, Warren, can_follow }
 
 const number_width = 4
 
 // One turn, with the warren as it was just before the move.
 pub data Entry { before: Warren, move: Action, has_bell: Bool }
+
+// The entries are all the turns from `start` to `now`, each with the warren that it was taken in.
+pub spec fn records(entries: [Entry], start: Warren, now: Warren) -> Bool {
+  entries.size == now.turn - start.turn
+    and warren_at(entries, 0, now) == start
+    and every at, entry in entries {
+      entry.before.turn == start.turn + at
+        and entry.outcome() == warren_at(entries, at + 1, now)
+        and can_follow(entry.before, now)
+        and every earlier in 0..at { can_follow(entries[earlier].before, entry.before) }
+    }
+}
+
+pub spec fn warren_at(entries: [Entry], turn: Int, now: Warren) -> Warren {
+  if 0 <= turn < entries.size { entries[turn].before } else { now }
+}
+
+// What the rules make of the entry's move. Only claims use this.
+pub fn Entry.outcome(self) -> Warren? {
+  var warren = copy @before
+  _ = warren.act(@move) catch _ { return none }
+  warren
+}
 
 pub fn moves(entries: [Entry]) -> List<Action> { entries.map(entry => entry.move) }
 

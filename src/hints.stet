@@ -23,6 +23,15 @@ pub fn winning_moves(warren: Warren, sites: [Site], plan: [Action]) -> List<Acti
 // Keeps to the plan, which has a move for each turn since dawn, if the rest of it still wins.
 // Otherwise tries up to this many searches.
 fn look_ahead(warren: Warren, sites: [Site], plan: [Action], searches: Size) -> Search {
+  require searches <= widths.size
+  claim if result.moves is some(moves) { wins_as_hinted(warren, sites, moves) }
+  claim (result.moves is not none)
+    == ((warren.turn < plan.size and wins_as_hinted(warren, sites, plan[warren.turn..]))
+      or any at in 0..searches {
+        solver.search(warren, widths[at]).moves is some(moves)
+          and wins_as_hinted(warren, sites, moves)
+      })
+
   if warren.turn < plan.size and wins_as_hinted(warren, sites, plan[warren.turn..]) {
     return Search { moves: copy plan[warren.turn..], effort: 0 }
   }
@@ -53,6 +62,14 @@ pub fn turn_to_go_back_to(
   plan: [Action],
   patience: Int = full_patience,
 ) -> Size {
+  claim result == 0 or result < entries.size
+
+  // However little patience there is, a hint at that turn will see a win.
+  claim if result > 0 { entries[result].before.lost_cause() is none }
+  claim if result > 0 and winning_moves(entries[result].before, sites, plan) returns moves {
+    moves is not none or passes_untouched(entries[result].before)
+  }
+
   var effort = 0
   for turn in reverse 1..entries.size {
     warren = entries[turn].before

@@ -35,7 +35,7 @@ pub data Site { name: Text, cell: Cell }
 pub data Puzzle { sites: List<Site>, start: Warren, solution: List<Action> }
 
 pub fn generate(seed: Int, level: Level) -> Puzzle {
-  claim result.ends_perfectly()
+  claim result.ends_perfectly() and result.start.turn == 0
 
   var rng = random.stream(seed, level.number())
   loop {

@@ -2,7 +2,7 @@
 import unicode/wrapping
 import ./commands { Command }
 import ./day
-import ./diary { Entry }
+import ./diary { Entry, records }
 import ./hints { passes_untouched }
 import ./levels { Level }
 import ./manual
@@ -29,6 +29,7 @@ pub type Session {
 }
   claim @puzzle.ends_perfectly()
   claim can_follow(@puzzle.start, @warren)
+  claim @puzzle.start.turn == 0 and records(@entries, @puzzle.start, @warren)
   // The only way to another warren is one level down, after an audit that was passed at dusk.
   claim every method {
     (@level == old @level and @puzzle == old @puzzle)
@@ -54,6 +55,16 @@ pub fn Session.respond(edit self, line: Str) -> List<Text> {
     @warren == @puzzle.start and Int(@level) == Int(old @level) + 1
   } else {
     can_follow(old @warren, @warren) and @level == old @level
+  }
+
+  // Going back forgets just the later turns, and every figure that's left is as it was. No other
+  // line on this level changes what the diary has already.
+  claim if command is :retry(turn) and turn < (old @warren).turn {
+    @warren.turn == turn and @entries == (old @entries)[..turn] and can_follow(@warren, old @warren)
+  } else if @level == old @level {
+    @entries.size >= old @entries.size
+      and @entries[..old @entries.size] == old @entries
+      and diary.warren_at(@entries, (old @warren).turn, @warren) == old @warren
   }
 
   // Only a line of moves that's carried out whole takes any time.
@@ -87,7 +98,10 @@ fn Session.obey(edit self, command: Command) -> List<Text> {
   claim if command is :retry(0) {
     succeeds and @warren == old @puzzle.start
   } else if command is :retry(turn) and turn < old @entries.size {
-    succeeds and @warren == (old @entries)[turn].before
+    succeeds
+      and @warren == (old @entries)[turn].before
+      and @entries == (old @entries)[..turn]
+      and @plan == old @plan
   } else if command is :retry(_) {
     fails
   }
