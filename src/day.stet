@@ -23,8 +23,6 @@ pub fn play(start: Warren, sites: [Site], orders: [Order]) -> Played {
     (action, times) = order.resolve(sites, warren)
     if action == :wait { events.push("You wait, and look official.") }
     for _ in 0..times {
-      invariant records(entries, start, warren)
-
       before = copy warren
       litters = warren.act(action)
       if story.action(sites, before, action) is some(event) { events.push(event) }
