@@ -113,6 +113,9 @@ fn Session.obey(edit self, command: Command) -> List<Text> {
   }
 
   claim if command is :play(_) { can_follow(old @warren, @warren) }
+  claim if fails or (command is not :retry(_) and @level == old @level) {
+    @entries.size >= old @entries.size and @entries[..old @entries.size] == old @entries
+  }
 
   // The game ends only when the player quits, or hands in the deepest level's approved form.
   claim if not old @is_over {
