@@ -45,9 +45,10 @@ None.
   say which, and is a mistake. `e` is chamber E, and never east.
 - The gong, from level 5, draws one rabbit from each neighboring chamber, a grown one if it can.
 - A collapsed tunnel stays shut, even if that makes the day impossible to win.
-- A lost day is announced after a move, in `think` and for `hint`, with the first reason that applies:
-  more blanks than turns, a blank behind rubble, a full form with too many rabbits, or a chamber
-  behind rubble that will be over or under its figure at dusk, whatever it holds now.
+- A lost day is announced after a move, after going back, in `think` and for `hint`, with the first
+  reason that applies: more blanks than turns, a blank behind rubble, a full form with too many
+  rabbits, or a chamber behind rubble that will be over or under its figure at dusk, whatever it
+  holds now.
 - A line of several moves is carried out whole or not at all. One that would run past dusk is refused.
 - A free command other than `think` goes on a line of its own, and so does `undo`. If a line has a
   comma or a semicolon, and any part of it begins with one, even after `think`, nothing is done and
@@ -64,6 +65,8 @@ None.
 - When the day is announced as lost, when it can't see a way, and after a rejected audit, `hint`
   names the latest earlier turn at which a hint would see a win, which may be 0. Where finding that
   would take over five seconds or so, it may name an earlier one. The same lines get the same answer.
+- Hints keep to the last win that they saw, even after going back to a turn after dawn. So they may
+  retrace my own moves.
 - Nothing is saved. `quit` prints the seed and the level. After at least one turn, and before dusk,
   it adds the lines that bring the day back. Once a level from 1 to 5 is approved, and until any
   `retry` or `next`, it names the next level. The end of the input also ends the game.

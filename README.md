@@ -14,6 +14,10 @@ as it would be, and `hint` suggests a move. This line wins the first level of `-
 
     lure 1 to B, wait 2, take 1, drop 1, wait 3, go B, go A, go C, go D, audit
 
+`diary` lists your turns, and `retry 3` repeats the first three on a fresh form. When the day is lost,
+`hint` says which turn to go back to. Nothing is saved, but `quit` prints the lines that bring the day
+back.
+
 ## What's proved
 About each move:
 - It's accepted just when the rules allow it. Then it takes one turn, and otherwise changes nothing.
@@ -28,11 +32,20 @@ About each move:
 
 About each line that you type:
 - It keeps every figure, loses no rabbit, and adds none unless a bell rings. The exceptions start a
-  fresh form: `retry` brings back the same warren at dawn, and `next` may deal a new one.
+  fresh form: `retry` brings back the same warren at dawn or at an earlier turn, and `next` may deal
+  a new one.
 - `next` goes one level deeper, or from the deepest ends the game, just when it's dusk and the audit
   is passed. No other line changes the level.
 - Looking, thinking, asking and getting a hint don't change the warren. Nor does a line with a
   refused move anywhere in it, or one in which the game finds a mistake.
+
+About going back:
+- The diary holds the move and the warren of every turn since dawn, and each warren is what the move
+  before it left. Only `retry` and a new level remove a turn from it, and nothing rewrites one.
+- `retry 3` gives exactly the warren that you had after turn 3, and forgets just the later turns. So
+  the figures written by then are as they were. It's refused unless you've got past that turn.
+- The search for a turn to go back to gives 0, or else an earlier turn that isn't announced as lost,
+  and at which a hint's own search sees a win. That holds even if it's cut short.
 
 About the end of the day:
 - The audit passes just when every figure is written and true, and the hat is empty if it's checked.
@@ -55,6 +68,10 @@ a line is read as, and at the numbers behind the text.
 ## What's only tested
 - That the search for a warren ends. On the deepest level it usually takes about half a second, and
   the slowest of 2,000 seeds took about four.
+- That the turn that a hint names is the latest, and that obeying the hints from there wins. Finding
+  it takes up to about six seconds on the deepest level, where the search is cut short after a fixed
+  amount of work. A hint that first fails to see a way takes a second or two more.
+- That the lines that `quit` prints bring back the same warren.
 - That a seed deals what it always has, for four seeds on every level.
 - That each level has its own chambers, turns and tools, and that the hat is lifted from level 4.
 - Which moves your words mean, which words are mistakes, and that a line's moves are made in order.
@@ -62,9 +79,11 @@ a line is read as, and at the numbers behind the text.
   warning is printed just when a reason is found. A subtle loss isn't noticed.
 - The forecasts: the map's numbers for dusk, what `think` shows, and "Touch nothing, and you'll pass".
 - The map and all other text, including the sentence that a hint is put in, which reason a
-  refusal gives, the level that `quit` names, and reading and printing lines.
+  refusal gives, the diary's wording and marks, the level that `quit` names, and reading and
+  printing lines.
 
 ## The code
 src/warren.stet has the rules. src/rulebook.stet states them again for the claims, and
 src/lost_causes.stet proves the warning. src/solver.stet searches for wins, and src/puzzle.stet uses
-it to deal warrens. src/session.stet answers each line, and only src/main.stet reads or prints.
+it to deal warrens. src/hints.stet uses it for hints, and src/diary.stet has the record of turns.
+src/session.stet answers each line, and only src/main.stet reads or prints.
