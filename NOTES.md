@@ -23,6 +23,8 @@ None.
     gives exactly the warren that I had then.
 13. **A hint sends me back to a win.** If I go straight back to where it says, and obey the hints
     from there, I win.
+14. **I dig at most once on a form.**
+15. **Digging moves no rabbit, costs no carrot and writes no figure.**
 
 ## Other rules
 - Every move takes one turn. The bell rings after the turn's move, so a chamber that's entered on
@@ -44,11 +46,22 @@ None.
   skipped. "A" is one rabbit before "rabbit" or "kit", and otherwise the chamber. "A tunnel" doesn't
   say which, and is a mistake. `e` is chamber E, and never east.
 - The gong, from level 5, draws one rabbit from each neighboring chamber, a grown one if it can.
-- A collapsed tunnel stays shut, even if that makes the day impossible to win.
+- A collapsed tunnel stays shut unless it's dug out, even if that makes the day impossible to win.
+- From level 4, each form comes with a spade. `dig B` reopens the collapsed tunnel to B, from either
+  end, as a plain tunnel that can be collapsed again. Going back to before the dig restores the spade.
+- A dig's place is read as a collapse's is. Then it's refused for the first of these: no spade on this
+  level, a bent spade, no tunnel, or an open tunnel. The map has no mark for the spade.
+- `solution` never digs, and a hint digs only when it retraces my own dig. Otherwise, on a day that
+  only a dig can save, it says that it can't see a way.
 - A lost day is announced after a move, after going back, in `think` and for `hint`, with the first
   reason that applies: more blanks than turns, a blank behind rubble, a full form with too many
   rabbits, or a chamber behind rubble that will be over or under its figure at dusk, whatever it
   holds now.
+- While I have the spade, rubble loses the day only if no one dig opens a way to every such chamber,
+  as when one is behind two heaps, or two need a dig each. The reason given is the blank if no one
+  dig opens a way to all the blanks, and otherwise the figure.
+- The spade stops counting when there's no turn to spare for it: on the last turn, or when every turn
+  left is needed for a blank. As elsewhere, the warning doesn't count how far I'd have to walk.
 - A line of several moves is carried out whole or not at all. One that would run past dusk is refused.
 - A free command other than `think` goes on a line of its own, and so does `undo`. If a line has a
   comma or a semicolon, and any part of it begins with one, even after `think`, nothing is done and
