@@ -24,6 +24,7 @@ pub type Order =
   | lure_to(Place, Party)
   | lure_from(Place, Party)
   | collapse(Place)
+  | dig(Place)
   | wake
   | hush
   | gong
@@ -61,6 +62,7 @@ fn parse_order(verb: Str, rest: [Text], sites: [Site]) -> Order {
   match verb {
     "go" | "walk" | "enter" => :go(parse_destination(without_to(rest), sites, "go B"))
     "collapse" => :collapse(parse_destination(without_to(rest), sites, "collapse B"))
+    "dig" => :dig(parse_destination(without_to(rest), sites, "dig B"))
     "take" | "get" => :pick_up(parse_party(rest) else fail Mistake.usage("take 2"))
     "drop" | "put" => :put_down(parse_party(rest) else fail Mistake.usage("drop 2"))
     "lure" | "trail" => parse_lure(rest, sites)
@@ -154,6 +156,7 @@ pub fn Order.resolve(self, sites: [Site], warren: Warren) -> (Action, Int) {
     :await_audit => return (:wait, warren.turns_left())
     :go(place) => :walk(place.resolve(sites, warren))
     :collapse(place) => :collapse(place.resolve(sites, warren))
+    :dig(place) => :dig(place.resolve(sites, warren))
     :pick_up(party) => :pick_up(party.among(residents))
     :put_down(party) => :put_down(party.among(warren.hat))
     :lure_to(place, party) => :lure_to(place.resolve(sites, warren), party.among(residents))
@@ -192,7 +195,7 @@ pub fn can_spell(action: Action, warren: Warren) -> Bool {
     :pick_up(party) | :lure_to(_, party) => (warren.chambers[warren.here].rabbits, party)
     :put_down(party) => (warren.hat, party)
     :lure_from(from, party) => ((warren.chambers.get(from) else return false).rabbits, party)
-    :walk(_) | :wait | :wake | :hush | :collapse(_) | :gong => return true
+    :walk(_) | :wait | :wake | :hush | :collapse(_) | :dig(_) | :gong => return true
   }
 
   party.grown == 0 or party.kits == 0 or party.grown >= source.grown
@@ -229,6 +232,7 @@ pub fn spell(action: Action) -> Text {
     :wake => "wake"
     :hush => "hush"
     :collapse(toward) => "collapse {letter(toward)}"
+    :dig(toward) => "dig {letter(toward)}"
     :gong => "gong"
   }
 }

@@ -53,6 +53,7 @@ test "a spelled action reads back as itself" {
     :wake,
     :hush,
     :collapse(1),
+    :dig(1),
     :gong,
   ]
 
@@ -66,7 +67,7 @@ expect spell_plan([:wait, :wait]) == ["audit"]
 expect spell_moves([:wait, :gong, :gong, :wait, :wait]) == ["wait", "gong", "gong", "wait 2"]
 
 const verbs: List<Text> = [
-  "go", "collapse", "take", "drop", "lure", "wake", "hush", "gong", "wait", "audit",
+  "go", "collapse", "dig", "take", "drop", "lure", "wake", "hush", "gong", "wait", "audit",
 ]
 
 const vocabulary: List<Text> = [
@@ -76,7 +77,7 @@ const vocabulary: List<Text> = [
 // Whether the order takes account of this word, which stands between these two.
 fn heeds(order: Order, previous: Str, word: Str, next: Str) -> Bool {
   (place, party): (Place?, Party?) = match order {
-    :go(to) | :collapse(to) => (to, none)
+    :go(to) | :collapse(to) | :dig(to) => (to, none)
     :pick_up(some_of) | :put_down(some_of) => (none, some_of)
     :lure_to(end, some_of) | :lure_from(end, some_of) => (end, some_of)
     :wake | :hush | :gong | :wait(_) | :await_audit => (none, none)
@@ -94,7 +95,7 @@ fn heeds(order: Order, previous: Str, word: Str, next: Str) -> Bool {
     "b" => place == :chamber(1)
     "south" => place == :toward(:south)
     "from" => order is :lure_from(_, _)
-    "to" => order is :go(_) | :collapse(_) | :lure_to(_, _) or previous == "tunnel"
+    "to" => order is :go(_) | :collapse(_) | :dig(_) | :lure_to(_, _) or previous == "tunnel"
     else => panic("the word isn't in the vocabulary")
   }
 }
@@ -151,6 +152,8 @@ test "a noun that belongs in an order leaves its meaning alone" {
     ("collapse the tunnel to a", "collapse a"),
     ("collapse the east tunnel", "collapse east"),
     ("collapse tunnel b", "collapse b"),
+    ("dig the tunnel to b", "dig b"),
+    ("dig the west tunnel", "dig west"),
     ("enter the tunnel to the den", "go d"),
   )
 

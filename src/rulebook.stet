@@ -176,6 +176,10 @@ spec fn has_way(tunnels: [Tunnel], a: Int, b: Int) -> Bool {
   any tunnel in tunnels { connects(tunnel, a, b) and tunnel.passage is not :collapsed }
 }
 
+spec fn has_rubble(tunnels: [Tunnel], a: Int, b: Int) -> Bool {
+  any tunnel in tunnels { connects(tunnel, a, b) and tunnel.passage is :collapsed }
+}
+
 spec fn can_spare(source: Rabbits, party: Rabbits) -> Bool {
   party.grown + party.kits >= 1 and party.grown <= source.grown and party.kits <= source.kits
 }
@@ -198,6 +202,7 @@ spec fn Warren.allows(self, action: Action) -> Bool {
   @turn < @dusk and match action {
     :wait => true
     :walk(to) | :collapse(to) => has_way(@tunnels, @here, to)
+    :dig(to) => @spade is :straight and has_rubble(@tunnels, @here, to)
     :pick_up(party) =>
       can_spare(chamber.rabbits, party) and @hat.grown + @hat.kits + party.grown + party.kits <= 3
     :put_down(party) => can_spare(@hat, party)
@@ -256,7 +261,11 @@ spec fn Warren.aunt_after(self, action: Action, at: Int) -> Aunt {
 }
 
 spec fn Warren.passage_after(self, action: Action, tunnel: Tunnel) -> Passage {
-  if action is :collapse(to) and connects(tunnel, @here, to) { :collapsed } else { tunnel.passage }
+  match action {
+    :collapse(to) if connects(tunnel, @here, to) => :collapsed
+    :dig(to) if connects(tunnel, @here, to) => :plain
+    else => tunnel.passage
+  }
 }
 
 // The breeding rule again, for the bell that ends this move's turn.
@@ -290,6 +299,7 @@ spec fn has_other_effects(before: Warren, action: Action, after: Warren) -> Bool
   after.here == (if action is :walk(to) { to } else { before.here })
     and after.carrots == before.carrots - eaten
     and after.has_gong == before.has_gong
+    and after.spade == (if action is :dig(_) { :bent } else { before.spade })
     and (every at, chamber in after.chambers { chamber.aunt == before.aunt_after(action, at) })
     and after.tunnels.size == before.tunnels.size
     and every at, tunnel in before.tunnels {

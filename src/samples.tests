@@ -25,6 +25,8 @@ pub fn courtship(first: Size, second: Size) -> Setup {
   Setup { ..corridor([first, second]), tunnels: [Tunnel { from: 0, to: 1, passage: :sweethearts }] }
 }
 
+pub fn with_spade(setup: Setup) -> Setup { Setup { ..setup, has_spade: true } }
+
 pub fn after(setup: Setup, actions: [Action]) -> Warren {
   var warren = Warren.new(setup)
   for action in actions { _ = warren.act(action) }

@@ -45,6 +45,8 @@ pub fn action(sites: [Site], before: Warren, action: Action) -> Text? {
     :wake => "The aunt opens one eye. Everyone moves to opposite ends of the sofa."
     :hush => "You read the aunt the notes to Schedule 4. She sleeps. Paws are held."
     :collapse(toward) => collapse(sites, before, toward)
+    :dig(toward) =>
+      "You dig out the tunnel to {chamber_name(sites, toward)}. The spade bends, as specified."
     :gong => gong(sites, before)
   }
 }
@@ -90,6 +92,9 @@ pub fn refusal(sites: [Site], refusal: Refusal) -> Text {
     :aunt_already_awake => "She could not be more awake."
     :aunt_already_asleep => "She's asleep already."
     :no_gong => "The Ministry doesn't issue gongs at this depth."
+    :no_spade => "The Ministry doesn't issue spades at this depth."
+    :spade_bent => "The spade is bent. A new one takes six weeks."
+    :tunnel_open => "That tunnel needs no digging."
   }
 }
 

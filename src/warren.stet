@@ -35,6 +35,9 @@ pub type Passage = plain | sweethearts | collapsed
 // A tunnel can be walked both ways. Its direction only says where its sweethearts' kits are born.
 pub data Tunnel { from: Size, to: Size, passage: Passage = :plain } where from != to
 
+// A spade is good for one dig, which bends it.
+pub type Spade = unissued | straight | bent
+
 // A warren before the census taker arrives. The way in is the first chamber.
 pub data Setup {
   residents: List<Rabbits>,
@@ -43,6 +46,7 @@ pub data Setup {
   aunts: List<Size> = [],  // the chambers that have one
   carrots: Size = 0,
   has_gong: Bool = false,
+  has_spade: Bool = false,
   checks_hat: Bool = false,  // whether the Auditor looks under it
 }
 
@@ -56,6 +60,7 @@ pub type Action =
   | wake
   | hush
   | collapse(Size)
+  | dig(Size)
   | gong
 
 pub type Refusal =
@@ -70,6 +75,9 @@ pub type Refusal =
   | aunt_already_awake
   | aunt_already_asleep
   | no_gong
+  | no_spade
+  | spade_bent
+  | tunnel_open
 
 pub type Warren {
   pub readonly chambers: List<Chamber>,
@@ -77,6 +85,7 @@ pub type Warren {
   pub readonly dusk: Size,
   pub readonly checks_hat: Bool,
   pub readonly has_gong: Bool,
+  pub readonly spade: Spade,
   pub readonly carrots: Size,
   pub readonly hat: Rabbits = Rabbits {},
   pub readonly here: Size = 0,
@@ -112,6 +121,7 @@ pub fn Warren.new(setup: Setup) -> Warren {
     dusk: setup.dusk,
     checks_hat: setup.checks_hat,
     has_gong: setup.has_gong,
+    spade: if setup.has_spade { :straight } else { :unissued },
     carrots: setup.carrots,
   }
 }
@@ -229,6 +239,7 @@ pub fn Warren.act(edit self, action: Action) -> List<Size>? {
     :wake => @wake_aunt()
     :hush => @hush_aunt()
     :collapse(toward) => @collapse(toward)
+    :dig(toward) => @dig(toward)
     :gong => @sound_gong()
   }
 
@@ -251,9 +262,13 @@ pub fn Warren.wait_for_dusk(edit self) {
   }
 }
 
+fn Warren.find_tunnel(self, chamber: Size) -> Size {
+  @tunnels.find_where(tunnel => tunnel.joins(@here, chamber)) else fail Refusal.no_tunnel(chamber)
+}
+
+// The tunnel has to be open.
 fn Warren.tunnel_to(self, chamber: Size) -> Size {
-  found = @tunnels.find_where(tunnel => tunnel.joins(@here, chamber))
-  at = found else fail Refusal.no_tunnel(chamber)
+  at = @find_tunnel(chamber)
   if @tunnels[at].passage == :collapsed { fail Refusal.tunnel_collapsed(chamber) }
   at
 }
@@ -305,6 +320,15 @@ fn Warren.hush_aunt(edit self) {
 fn Warren.collapse(edit self, toward: Size) {
   at = @tunnel_to(toward)
   @tunnels[at].passage = :collapsed
+}
+
+fn Warren.dig(edit self, toward: Size) {
+  if @spade == :unissued { fail Refusal.no_spade }
+  if @spade == :bent { fail Refusal.spade_bent }
+  at = @find_tunnel(toward)
+  if @tunnels[at].passage != :collapsed { fail Refusal.tunnel_open }
+  @tunnels[at].passage = :plain
+  @spade = :bent
 }
 
 // Whether this chamber would send a rabbit if the gong sounded.

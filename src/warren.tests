@@ -1,4 +1,4 @@
-import ./samples { after, corridor, courtship, waits }
+import ./samples { after, corridor, courtship, waits, with_spade }
 
 fn Warren.figures(self) -> List<Int?> { @chambers.map(chamber => chamber.written) }
 
@@ -115,6 +115,36 @@ test "a collapsed tunnel parts sweethearts, and lets nobody through" {
   expect warren.counts() == [1, 1]
   action = each(Action.walk(1), Action.lure_to(1, one), Action.collapse(1))
   expect warren.act(action) fails :tunnel_collapsed(1)
+}
+
+test "a dig from either end brings back a plain tunnel, which can be collapsed again" {
+  moves: List<Action> = each([:collapse(1), :dig(1)], [:walk(1), :collapse(0), :dig(0), :walk(0)])
+  var warren = after(with_spade(courtship(1, 1)), moves + waits(4))
+  expect warren.tunnels == [Tunnel { from: 0, to: 1 }] and warren.counts() == [1, 1]
+  _ = warren.act(:collapse(1))
+  expect warren.act(:walk(1)) fails :tunnel_collapsed(1)
+}
+
+test "a dig leaves the rabbits, the carrots and the form as a wait would, even at a bell" {
+  setup = with_spade(courtship(3, 2))
+  start = waits(each(0..4)) + [:collapse(1)]
+  (dug, idle) = (after(setup, start + [:dig(1)]), after(setup, start + [:wait]))
+  expect dug.chambers == idle.chambers and dug.hat == idle.hat and dug.carrots == idle.carrots
+  expect dug.here == 0 and dug.turn == idle.turn
+}
+
+test "a dig needs a spade, a straight one, a tunnel and rubble, in that order" {
+  setup = corridor([1, 1, 1, 1])
+  var empty_handed = after(setup, [:walk(1), :collapse(0)])
+  for to in 0..4 { expect empty_handed.act(:dig(to)) fails :no_spade }
+
+  var warren = after(with_spade(setup), [:walk(1), :collapse(0)])
+  expect warren.act(:dig(1)) fails :no_tunnel(1)
+  expect warren.act(:dig(3)) fails :no_tunnel(3)
+  expect warren.act(:dig(2)) fails :tunnel_open
+  _ = warren.act(:dig(0))
+  _ = warren.act(:collapse(0))
+  for to in 0..4 { expect warren.act(:dig(to)) fails :spade_bent }
 }
 
 test "the gong draws one rabbit through each open tunnel" {
