@@ -42,12 +42,12 @@ proof fn stays_lost(before: Warren, action: Action, after: Warren) {
 
   // Whatever shut the census taker in still does.
   prove every region: List<Size> {
-    if before.is_shut_in(region) { after.is_shut_in(region) }
+    if before.is_shut_in(region, none) { after.is_shut_in(region, none) }
   }
 
   // What's out of reach goes on as if it had been left alone.
   prove every region: List<Size> {
-    if before.fails_outside(region) { after.fails_outside(region) }
+    if before.fails_outside(region, none) { after.fails_outside(region, none) }
   } by {
     keeps_forecast(before, action, after, region)
   }
@@ -70,8 +70,8 @@ proof fn keeps_forecast(before: Warren, action: Action, after: Warren, region: [
   require before.allows(action), has_other_effects(before, action, after)
   require after.turn == before.turn + 1 and after.dusk == before.dusk
   require after.chambers.size == before.chambers.size, before.leaves_herds(action, after)
-  require before.is_confined_to(region)
-  claim after.is_confined_to(region)
+  require before.is_confined_to(region, none)
+  claim after.is_confined_to(region, none)
   claim agree_outside(
     region,
     before.left_alone(before.bells_to_come()),
@@ -113,7 +113,7 @@ spec fn same_rules_outside(region: [Size], before: Warren, after: Warren) -> Boo
 
 // Rabbits outside the region breed the same way, whatever is inside it.
 proof fn breeds_apart(before: Warren, after: Warren, region: [Size], rung: Int, bells: Int) {
-  require before.is_confined_to(region), same_rules_outside(region, before, after)
+  require before.is_confined_to(region, none), same_rules_outside(region, before, after)
   require rung >= 0, bells >= 0, agree_outside(region, before.left_alone(rung), after.left_alone(0))
   claim agree_outside(region, before.left_alone(rung + bells), after.left_alone(bells))
 

@@ -48,38 +48,60 @@ spec fn blank_count(chambers: [Chamber]) -> Int {
   chambers.count(chamber => chamber.written is none)
 }
 
-spec fn Warren.is_sealed_off(self) -> Bool {
-  any region: List<Size> { @is_shut_in(region) }
+// After a dig, there would still be a turn to make use of it, and one for each blank.
+spec fn Warren.can_afford_dig(self) -> Bool {
+  turns_after = @dusk - @turn - 1
+  @spade is :straight and turns_after >= 1 and turns_after >= blank_count(@chambers)
 }
 
-spec fn Warren.is_shut_in(self, region: [Size]) -> Bool {
-  @is_confined_to(region)
+// A blank can't be reached, whatever is done with the spade.
+spec fn Warren.is_sealed_off(self) -> Bool {
+  @misses_blank(none)
+    and (not @can_afford_dig() or every tunnel in @tunnels { @misses_blank(tunnel) })
+}
+
+spec fn Warren.misses_blank(self, dug: Tunnel?) -> Bool {
+  any region: List<Size> { @is_shut_in(region, dug) }
+}
+
+spec fn Warren.is_shut_in(self, region: [Size], dug: Tunnel?) -> Bool {
+  @is_confined_to(region, dug)
     and any at, chamber in @chambers { chamber.written is none and not region.has(at) }
 }
 
-// The census taker is in these chambers, and no open tunnel leaves them.
-spec fn Warren.is_confined_to(self, region: [Size]) -> Bool {
-  region.has(@here) and every tunnel in @tunnels {
-    tunnel.passage is :collapsed or region.has(tunnel.from) == region.has(tunnel.to)
-  }
+// The census taker is in these chambers, and no open tunnel leaves them. Nor does the one to be
+// dug.
+spec fn Warren.is_confined_to(self, region: [Size], dug: Tunnel?) -> Bool {
+  region.has(@here)
+    and not (dug is some(reopened) and leaves(reopened, region))
+    and every tunnel in @tunnels { tunnel.passage is :collapsed or not leaves(tunnel, region) }
 }
 
-// No rubble parts the census taker from any of these chambers.
-spec fn Warren.can_reach_all(self, chambers: [Size]) -> Bool {
+spec fn leaves(tunnel: Tunnel, region: [Size]) -> Bool {
+  region.has(tunnel.from) != region.has(tunnel.to)
+}
+
+// No rubble parts the census taker from any of these chambers, once the dig is done.
+spec fn Warren.can_reach_all(self, chambers: [Size], dug: Tunnel?) -> Bool {
   every region: List<Size> {
-    if @is_confined_to(region) {
+    if @is_confined_to(region, dug) {
       every at in chambers { region.has(at) }
     }
   }
 }
 
-// A chamber that can't be reached won't hold its figure at dusk.
+// Whatever is done with the spade, a chamber that can't be reached won't hold its figure at dusk.
 spec fn Warren.is_beyond_mending(self) -> Bool {
-  any region: List<Size> { @fails_outside(region) }
+  @misses_error(none)
+    and (not @can_afford_dig() or every tunnel in @tunnels { @misses_error(tunnel) })
 }
 
-spec fn Warren.fails_outside(self, region: [Size]) -> Bool {
-  @is_confined_to(region)
+spec fn Warren.misses_error(self, dug: Tunnel?) -> Bool {
+  any region: List<Size> { @fails_outside(region, dug) }
+}
+
+spec fn Warren.fails_outside(self, region: [Size], dug: Tunnel?) -> Bool {
+  @is_confined_to(region, dug)
     and any at in 0..@chambers.size { not region.has(at) and not @ends_true(at) }
 }
 
@@ -161,6 +183,10 @@ spec fn has_grown(chambers: [Chamber], at: Int) -> Bool {
 
 spec fn connects(tunnel: Tunnel, a: Int, b: Int) -> Bool {
   (tunnel.from == a and tunnel.to == b) or (tunnel.from == b and tunnel.to == a)
+}
+
+spec fn reconnects(dug: Tunnel?, a: Int, b: Int) -> Bool {
+  dug is some(tunnel) and connects(tunnel, a, b)
 }
 
 // Every tunnel ends in chambers, and no two chambers are joined twice.

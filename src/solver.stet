@@ -1,6 +1,7 @@
 // Looks for moves that pass the audit. It's a beam search, so it can miss a win that exists.
+// It never digs.
 import ./orders
-import ./warren { Action, Rabbits, Warren, hat_capacity }
+import ./warren { Action, Rabbits, Warren, hat_capacity, no_digging }
 
 // A trail longer than this is legal, but rarely needed, and would slow the search.
 const largest_party = 4
@@ -79,7 +80,7 @@ fn one_turn_later(beam: [Attempt]) -> List<Attempt> {
       _ = warren.act(move) catch _ { continue }
 
       // Dropping any more attempts would change which warrens the seeds deal.
-      if warren.lost_cause_at_a_glance() is not none { continue }
+      if warren.lost_cause_at_a_glance(no_digging) is not none { continue }
       attempts.push(Attempt { error: error_at_dusk(warren), warren, moves: attempt.moves + [move] })
     }
   }

@@ -36,11 +36,12 @@ test "tidying drops a detour, and keeps what's needed" {
 test "the map's forecast comes true, and a lost cause stays lost" (
   picks: List<u8>,
   checks_hat: Bool,
+  has_spade: Bool,
 ) {
-  setup = Setup { ..courtship(3, 2), aunts: [1], has_gong: true, checks_hat }
+  setup = Setup { ..courtship(3, 2), aunts: [1], has_gong: true, checks_hat, has_spade }
   var warren = Warren.new(setup), was_lost = false
   for pick in picks {
-    moves = candidate_moves(warren)
+    moves = candidate_moves(warren) + [:dig(1 - warren.here)]
     _ = warren.act(moves[Int(pick) % moves.size]) catch _ { continue }
     was_lost = was_lost or warren.lost_cause() is not none
   }

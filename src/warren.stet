@@ -144,13 +144,17 @@ fn Warren.is_open(self, a: Size, b: Size) -> Bool {
   @tunnels.any(tunnel => tunnel.joins(a, b) and tunnel.passage != :collapsed)
 }
 
-// The chambers that an open tunnel joins to this one.
-pub fn Warren.neighbors(self, chamber: Size) -> List<Size> {
-  claim every at in 0..@chambers.size { result.has(at) == has_way(@tunnels, chamber, at) }
+// The chambers that are joined to this one by an open tunnel, or by one that's imagined as dug out.
+pub fn Warren.neighbors(self, chamber: Size, dug: Tunnel? = none) -> List<Size> {
+  claim every at in 0..@chambers.size {
+    result.has(at) == (has_way(@tunnels, chamber, at) or reconnects(dug, chamber, at))
+  }
 
   var neighbors = List<Size>()
   for at in 0..@chambers.size {
-    if @is_open(chamber, at) { neighbors.push(at) }
+    if @is_open(chamber, at) or (dug is some(tunnel) and tunnel.joins(chamber, at)) {
+      neighbors.push(at)
+    }
   }
 
   neighbors
@@ -407,6 +411,8 @@ pub fn Warren.blanks(self) -> Int { @chambers.count(chamber => chamber.written i
 
 pub type LostCause = too_many_rabbits | too_little_time | sealed_off | beyond_mending
 
+pub const no_digging: List<Tunnel?> = [none]
+
 // Says why the audit can no longer be passed, if that's plain. A game can also be lost subtly.
 pub fn Warren.lost_cause(self) -> LostCause? {
   claim match result {
@@ -417,16 +423,34 @@ pub fn Warren.lost_cause(self) -> LostCause? {
     none => not @is_beyond_mending()
   }
 
-  if @lost_cause_at_a_glance() is some(cause) { return cause }
-  if @has_sealed_error() { :beyond_mending } else { none }
+  @lost_cause_despite(@possible_digs())
+}
+
+// Each tunnel that the spade might yet reopen, and none for leaving it unused.
+fn Warren.possible_digs(self) -> List<Tunnel?> {
+  var digs = copy no_digging
+
+  // A dig only helps if there's a turn after it, and one for each blank.
+  if @spade != :straight or @turns_left() <= max(@blanks(), 1) { return digs }
+  for tunnel in @tunnels {
+    if tunnel.passage == :collapsed { digs.push(tunnel) }
+  }
+
+  digs
+}
+
+// Rubble is a cause only if it would be one whichever one of these digs were chosen.
+pub fn Warren.lost_cause_despite(self, digs: [Tunnel?]) -> LostCause? {
+  if @lost_cause_at_a_glance(digs) is some(cause) { return cause }
+  if digs.all(dug => @has_sealed_error(dug)) { :beyond_mending } else { none }
 }
 
 // The causes that can be seen without a forecast.
-pub fn Warren.lost_cause_at_a_glance(self) -> LostCause? {
+pub fn Warren.lost_cause_at_a_glance(self, digs: [Tunnel?]) -> LostCause? {
   blanks = @blanks()
   if blanks > @turns_left() { return :too_little_time }
   if blanks > 0 {
-    return if @has_sealed_blank() { :sealed_off } else { none }
+    return if digs.all(dug => @has_sealed_blank(dug)) { :sealed_off } else { none }
   }
 
   excused = if @checks_hat { 0 } else { hat_capacity }
@@ -439,19 +463,19 @@ pub fn Warren.rabbit_total(self) -> Int {
 
 pub fn Warren.written_total(self) -> Int { @chambers.sum(chamber => chamber.written else 0) }
 
-fn Warren.has_sealed_blank(self) -> Bool {
-  claim if result { @is_sealed_off() }
+fn Warren.has_sealed_blank(self, dug: Tunnel?) -> Bool {
+  claim if result { @misses_blank(dug) }
 
   if @tunnels.all(tunnel => tunnel.passage != :collapsed) { return false }
-  reached = @reachable()
+  reached = @reachable(dug)
   any at, chamber in @chambers { chamber.written is none and not reached.has(at) }
 }
 
 // No move touches a chamber that's out of reach, so its forecast for dusk is final.
-fn Warren.has_sealed_error(self) -> Bool {
-  claim result == @is_beyond_mending()
+fn Warren.has_sealed_error(self, dug: Tunnel?) -> Bool {
+  claim result == @misses_error(dug)
 
-  reached = @reachable()
+  reached = @reachable(dug)
   var dusk = copy self
   dusk.wait_for_dusk()
   any at, chamber in dusk.chambers {
@@ -459,29 +483,32 @@ fn Warren.has_sealed_error(self) -> Bool {
   }
 }
 
-// The chambers that open tunnels lead to from here, and this one.
-fn Warren.reachable(self) -> List<Size> {
-  claim @is_confined_to(result)
-  claim @can_reach_all(result)
+// The chambers that open tunnels lead to from here, and this one. `dug` counts as open.
+fn Warren.reachable(self, dug: Tunnel?) -> List<Size> {
+  claim @is_confined_to(result, dug)
+  claim @can_reach_all(result, dug)
 
   var reached: List<Size> = [@here], explored = 0
   while explored < reached.size {
     invariant every at in 0..explored {
       every to in 0..@chambers.size {
-        if has_way(@tunnels, reached[at], to) { reached.has(to) }
+        if has_way(@tunnels, reached[at], to) or reconnects(dug, reached[at], to) {
+          reached.has(to)
+        }
       }
     }
 
-    invariant @can_reach_all(reached)
+    invariant @can_reach_all(reached, dug)
 
-    neighbors = @neighbors(reached[explored])
+    neighbors = @neighbors(reached[explored], dug)
     for index, neighbor in neighbors {
       invariant every done in neighbors[..index] { reached.has(done) }
-      invariant @can_reach_all(reached)
+      invariant @can_reach_all(reached, dug)
 
       prove has_way(@tunnels, reached[explored], neighbor)
+        or reconnects(dug, reached[explored], neighbor)
       prove every region: List<Size> {
-        if @is_confined_to(region) { region.has(neighbor) }
+        if @is_confined_to(region, dug) { region.has(neighbor) }
       }
 
       reached.push_unique(neighbor)

@@ -185,11 +185,18 @@ const ring: List<Tunnel> = [
 
 type Few = Int where 0 <= it <= 3
 
-// Whether a chamber that no walk leads to fails the audit, found by trying every walk.
+// Whether a chamber that no walk leads to fails the audit, whichever tunnel is dug out.
 fn Warren.fails_out_of_reach(self) -> Bool {
+  spare_turns = @dusk - @turn - max(1, @figures().count(figure => figure is none))
+  if @spade != :straight or spare_turns < 1 { return @fails_off_every_walk(none) }
+  every dug in 0..@tunnels.size { @fails_off_every_walk(dug) }
+}
+
+fn Warren.fails_off_every_walk(self, dug: Int?) -> Bool {
   var reached = Set.of([@here])
   for _ in @chambers {
-    for tunnel in @tunnels.filter(tunnel => tunnel.passage != :collapsed) {
+    for at, tunnel in @tunnels {
+      if tunnel.passage == :collapsed and at != dug { continue }
       if reached.has(tunnel.from) or reached.has(tunnel.to) {
         reached.extend([tunnel.from, tunnel.to])
       }
@@ -206,12 +213,13 @@ test "a day is lost as soon as a chamber out of reach is bound to fail" (
   grown: [Few; 5],
   bells: Few,
   is_cut_short: Bool,
+  has_spade: Bool,
   picks: List<(u8, u8)>,
 ) {
   setup = Setup { ..corridor(grown.map(count => Size(count)), 10 + 4 * bells), tunnels: ring }
   tour: List<Action> = [:walk(1), :walk(2), :walk(3), :walk(4), :walk(3)]
   var warren = after(
-    Setup { ..setup, aunts: [1, 3], has_gong: true },
+    Setup { ..setup, aunts: [1, 3], has_gong: true, has_spade },
     if is_cut_short { tour[..3] } else { tour },
   )
 
@@ -231,6 +239,7 @@ test "a day is lost as soon as a chamber out of reach is bound to fail" (
       :put_down(one),
       :lure_to(to, one),
       :lure_from(to, one),
+      :dig(Int(way) % 5),
     ]
 
     _ = warren.act(moves[Int(pick) % moves.size]) catch _ { continue }
@@ -247,4 +256,60 @@ test "a sealed chamber's figure is the cause only when there's no other" {
   expect after(corridor([2, 1, 1]), sealing + waits(10)).lost_cause() == :too_little_time
   expect after(corridor([8, 1]), sealing).lost_cause() == :beyond_mending
   expect after(corridor([8, 1]), sealing + waits(2)).lost_cause() == :too_many_rabbits
+}
+
+test "one heap of rubble loses no day until the spade is bent" {
+  setup = with_spade(corridor([1, 1]))
+  (sealing, cause): (List<Action>, LostCause) = each(
+    ([:collapse(1)], :sealed_off),
+    ([:walk(1), :pick_up(one), :walk(0), :collapse(1)], :beyond_mending),
+  )
+
+  expect after(setup, sealing).lost_cause() is none
+  expect after(setup, sealing + [:dig(1)]).lost_cause() is none
+  expect after(setup, sealing + [:dig(1), :collapse(1)]).lost_cause() == cause
+}
+
+test "one dig can reach several chambers, by rubble that's a walk away" {
+  setup = with_spade(corridor([1, 1, 1, 1]))
+  expect after(setup, [:walk(1), :collapse(2), :walk(0)]).lost_cause() is none
+}
+
+test "the spade doesn't save a day that needs two digs" {
+  (grown, moves, cause): (List<Size>, List<Action>, LostCause) = each(
+    // One chamber is behind two heaps.
+    ([1, 1, 1], [:walk(1), :collapse(2), :walk(0), :collapse(1)], :sealed_off),
+    ([2, 1, 1, 1], [:walk(1), :collapse(0), :walk(2), :collapse(1)], :beyond_mending),
+    // A blank and a figure are behind one each.
+    ([2, 1, 1], [:walk(1), :collapse(0), :collapse(2)], :beyond_mending),
+  )
+
+  expect after(with_spade(corridor(grown)), moves[..moves.size - 1]).lost_cause() is none
+  expect after(with_spade(corridor(grown)), moves).lost_cause() == cause
+}
+
+test "two blanks that need a dig each are sealed off, unless a tunnel joins them" {
+  fork: List<Tunnel> = [Tunnel { from: 0, to: 1 }, Tunnel { from: 0, to: 2 }]
+  setup = Setup { ..with_spade(corridor([1, 1, 1])), tunnels: fork }
+  expect after(setup, [:collapse(1), :collapse(2)]).lost_cause() == :sealed_off
+
+  joined = Setup { ..setup, tunnels: fork + [Tunnel { from: 1, to: 2 }] }
+  expect after(joined, [:collapse(1), :collapse(2)]).lost_cause() is none
+}
+
+test "the spade counts until the last turn on which a dig could win" {
+  setup = with_spade(corridor([1, 1]))
+  (sealing, mend, cause): (List<Action>, Action, LostCause) = each(
+    ([:collapse(1)], :walk(1), :sealed_off),
+    (
+      [:walk(1), :walk(0)] + waits(6) + [:lure_to(1, one), :collapse(1)],
+      :lure_from(1, one),
+      :beyond_mending,
+    ),
+  )
+
+  late = sealing + waits(10 - sealing.size)
+  expect after(setup, late).lost_cause() is none
+  expect after(setup, late + [:dig(1), mend]).passes_audit()
+  expect after(setup, late + [:wait]).lost_cause() == cause
 }
