@@ -13,6 +13,8 @@ pub fn Level.number(self) -> Int { Int(self) + 1 }
 
 pub fn Level.checks_hat(self) -> Bool { @number() >= Level.chalk.number() }
 
+pub fn Level.has_spade(self) -> Bool { @number() >= Level.chalk.number() }
+
 pub fn Level.has_gong(self) -> Bool { @number() >= Level.flint.number() }
 
 // Returns none for the deepest level.

@@ -18,7 +18,8 @@ pub const commands = """
     lure 2 to B     lay a trail to the next chamber, at a carrot a rabbit
     lure 2 from B   the same, toward you
     wake, hush      wake this chamber's aunt, or put her back to sleep
-    collapse B      bring down the tunnel to B, for good
+    collapse B      bring down the tunnel to B
+    dig B           reopen the collapsed tunnel to B, once a day (from level 4)
     gong            draw one rabbit from each neighboring chamber (from level 5)
     wait            or wait 3, or audit to wait until dusk
   Grown rabbits move first, unless you say "take 2 kits". "all" is a count too.
@@ -61,7 +62,7 @@ pub table briefing(level: Level) -> Str {
   :topsoil => "Every fourth turn a bell rings: each two grown rabbits (R) in a chamber have a kit (r), and older kits grow up. A chamber that you haven't entered can still be any number, so LURE your surplus into one, and only then walk in. This Auditor is too polite to look under a hat. Type HELP for the commands."
   :roots   => "There are aunts down here. WAKE one, and nobody in her chamber courts until you HUSH her again. The Auditor still doesn't look under hats."
   :clay    => "Sweethearts meet in the wavy tunnels. While both ends have a grown rabbit, each bell brings a kit where the arrow points, aunt or no aunt. You may COLLAPSE a tunnel, but mind which side you're on. Your hat is safe for one more day."
-  :chalk   => "Word has got around about the hat. From here down, the Auditor will ask you to lift it, and it had better be empty."
+  :chalk   => "Word has got around about the hat. From here down, the Auditor will ask you to lift it, and it had better be empty. You have been issued a spade, good for one DIG through rubble each day."
   :flint   => "You have been issued a dinner GONG. It draws one rabbit from each neighboring chamber, and costs no carrots. Rabbits never learn. The hat will be lifted."
   :bedrock => "The oldest warren of all, last counted by someone who wrote \"several\" and retired to the coast. The hat will be lifted. Good luck."
 }

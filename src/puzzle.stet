@@ -121,6 +121,7 @@ fn populate(edit rng: Rng, level: Level, tunnels: [Tunnel]) -> Setup {
     dusk: level.dusk,
     carrots: 2 * level.chambers,  // the most that a solution may use
     has_gong: level.has_gong(),
+    has_spade: level.has_spade(),
     checks_hat: level.checks_hat(),
   }
 }

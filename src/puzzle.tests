@@ -9,6 +9,8 @@ fn check_puzzle(seed: Int, level: Level) {
   expect start.tunnels.count(tunnel => tunnel.passage == :sweethearts) == level.sweethearts
   expect start.dusk == level.dusk and start.turn == 0 and start.hat == Rabbits {}
   expect start.checks_hat == (level.number() >= 4) and start.has_gong == (level.number() >= 5)
+  expect start.spade == (if level.number() >= 4 { :straight } else { :unissued })
+  expect not solution.any(move => move is :dig(_))
   expect solution.count(move => move != :wait) <= level.dusk - 2
 
   var warren = copy start

@@ -554,6 +554,98 @@ test "undo and help point to the diary and to going back" {
   expect reply.contains("diary") and reply.contains("retry 3") and game == before
 }
 
+// A has sweethearts' tunnels to B, on the west, and to C. The long way round is by E.
+const chalk_game = Session.new(3, :chalk)
+
+const dug_to_belfry = "You dig out the tunnel to the Belfry (B). The spade bends, as specified."
+const spade_bent = "The spade is bent. A new one takes six weeks. (No time has passed.)"
+
+test "level 4 issues the spade, and help lists it" {
+  var game = copy chalk_game
+  expect game.opening()
+    .join(" ")
+    .contains(
+      "better be empty. You have been issued a spade, good for one DIG through rubble each day.  You raise"
+    )
+
+  expect game.say("help").contains("dig B") and not game.say("help").contains("for good")
+}
+
+test "a dug tunnel is drawn plain, and can be walked" {
+  var game = copy chalk_game
+  expect game.say("collapse B").contains("|=XXX=| RR           +1 due |")
+  reply = game.respond(each("dig B", "dig west", "dig the tunnel to B"))
+  expect reply == [dug_to_belfry, ""] + game.respond("look")
+  expect reply[2] == "[ 22 turns to dusk, bell in 2 | 3 carrots | hat: empty ]"
+  expect reply[5].ends_with("|=====| RR           +1 due |")
+  expect game.say("go B").starts_with("You raise the lantern in the Belfry (B) and write 1")
+}
+
+test "a refused dig says why, and costs neither time nor the spade" {
+  var game = copy chalk_game
+  (line, reason) = each(
+    ("dig", "Put it like this: dig B"),
+    ("dig north", "To the north there's only earth."),
+    ("dig G", "No tunnel leads from where you stand to the Grotto (G)."),
+    ("dig B", "That tunnel needs no digging."),
+    ("collapse B, dig B, dig B", "The spade is bent. A new one takes six weeks."),
+  )
+
+  expect game.say(line) == "{reason} (No time has passed.)"
+  expect game == chalk_game
+}
+
+test "a tunnel that's collapsed again stays shut" {
+  var game = copy chalk_game
+  expect game.say("collapse B, dig the tunnel to B, collapse B").contains("It had done nothing.")
+  expect game.say(each("dig B", "dig G")) == spade_bent
+}
+
+test "level 3 has no spade" {
+  var game = Session.new(43, :clay)
+  refusal = "The Ministry doesn't issue spades at this depth. (No time has passed.)"
+  expect game.say("dig B") == refusal and game.say("think dig F") == refusal
+  expect game.say("dig") == "Put it like this: dig B (No time has passed.)"
+}
+
+test "the diary and quit word a dig by its chamber, and quit's lines bend the spade again" {
+  var game = copy chalk_game
+  _ = game.say("collapse B, go C, go E, go B, wait 3, dig east")
+  expect game.respond("diary")[7..] == ["   7  wait", "   8  dig A (bell)"]
+  expect game.resumed_from(chalk_game) == game
+  expect game.respond("quit")[2..] == ["  collapse B, go C, go E, go B", "  wait 3, dig A"]
+}
+
+test "thinking keeps the spade, and going back restores it only from before the dig" {
+  var game = copy chalk_game
+  expect game.say("think collapse C, dig C").contains("22 turns to dusk")
+  expect game.say("collapse B, dig B, go B").contains(dug_to_belfry)
+  _ = game.say("retry 2")
+  expect game.say("collapse C, dig C") == spade_bent
+  _ = game.say("retry 1")
+  expect game.say("dig west").starts_with(dug_to_belfry)
+  _ = game.say("retry")
+  expect game == chalk_game
+}
+
+test "nothing calls a sealed day lost until the spade is bent" {
+  var game = copy chalk_game
+  (moves, is_lost) =
+    each(("collapse B, collapse C", false), ("collapse B, dig B, collapse B, collapse C", true))
+
+  for line in ["think {moves}", "{moves}, wait 3", "retry 4", "hint"] {
+    expect game.say(line).contains("sealed behind rubble") == is_lost
+  }
+}
+
+test "a day with a dig in it wins seed 2 on level 6" {
+  set_time_limit(120s)
+  var game = Session.new(2, :bedrock)
+  _ = game.say("go B, wake, gong, go A, go F, wake, go A, wake, go B, collapse G, dig G, wait 4")
+  _ = game.say("go A, go E, go C, go B, lure 4 to D, lure 2 to D, wait 3")
+  expect game.say("go D, go H, go G, go I, audit").contains("APPROVED")
+}
+
 test "asking twice gets two answers" {
   var game = Session.new(1, :topsoil)
   first = game.say("ask")
@@ -678,6 +770,7 @@ table Word | text: Str {
   wait     | "wait"
   wake     | "wake"
   collapse | "collapse"
+  dig      | "dig"
   think    | "think"
   ask      | "ask"
   audit    | "audit"

@@ -36,7 +36,7 @@ for seed in 1 9 35 65; do
   done
 done > dealt
 
-if [ "$(cksum < dealt)" != "924680135 47509" ]; then
+if [ "$(cksum < dealt)" != "3777838621 47797" ]; then
   echo "a seed no longer deals what it did"
   exit 1
 fi
