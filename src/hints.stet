@@ -4,7 +4,7 @@ import ./diary { Entry }
 import ./orders
 import ./puzzle { Site }
 import ./solver { Search }
-import ./warren { Action, Warren }
+import ./warren { Action, Warren, no_digging }
 
 // A hint tries these searches in turn, from the quickest to the most thorough.
 const widths: List<Size> = [2, 8, 32]
@@ -27,14 +27,17 @@ fn look_ahead(warren: Warren, sites: [Site], plan: [Action], searches: Size) -> 
   claim if result.moves is some(moves) { wins_as_hinted(warren, sites, moves) }
   claim (result.moves is not none)
     == ((warren.turn < plan.size and wins_as_hinted(warren, sites, plan[warren.turn..]))
-      or any at in 0..searches {
+      or (warren.lost_cause_despite(no_digging) is none and any at in 0..searches {
         solver.search(warren, widths[at]).moves is some(moves)
           and wins_as_hinted(warren, sites, moves)
-      })
+      }))
 
   if warren.turn < plan.size and wins_as_hinted(warren, sites, plan[warren.turn..]) {
     return Search { moves: copy plan[warren.turn..], effort: 0 }
   }
+
+  // The solver never digs, so it would search in vain on a day that only the spade could save.
+  if warren.lost_cause_despite(no_digging) is not none { return Search { moves: none, effort: 0 } }
 
   var effort = 0
   for width in widths[..searches] {

@@ -1,4 +1,5 @@
 import ./levels { Level }
+import ./samples { after, corridor, square, with_spade }
 
 test "with less patience the turn may be earlier, but a hint still sees a win there" {
   var earlier = 0
@@ -22,4 +23,10 @@ test "the kept plan is seen with no patience at all" {
   for turns in 1..=entries.size {
     expect turn_to_go_back_to(entries[..turns], dealt.sites, dealt.solution, 0) == turns - 1
   }
+}
+
+test "no patience is spent on a day that only the spade could save" {
+  sealed = after(with_spade(corridor([2, 1, 1])), [:walk(1), :collapse(0)])
+  expect sealed.lost_cause() is none
+  expect look_ahead(sealed, square[..3], [], widths.size) == Search { moves: none, effort: 0 }
 }

@@ -638,6 +638,19 @@ test "nothing calls a sealed day lost until the spade is bent" {
   }
 }
 
+test "a hint doesn't think of digging, but can retrace the player's dig to a win" {
+  set_time_limit(120s)
+  var game = copy chalk_game
+  _ = game.say("take 2, go C, wake, go E, go G, wake, go E, go B, go F, wake, collapse B")
+  expect game.say("hint") == "{cant_see} {back_to(10)}"
+  _ = game.say("dig B")
+  _ = game.say("hint")
+  _ = game.say("retry 11")
+  expect game.say("hint").contains("I'd dig B.")
+  game.follow_hints()
+  expect game.has_won()
+}
+
 test "a day with a dig in it wins seed 2 on level 6" {
   set_time_limit(120s)
   var game = Session.new(2, :bedrock)
@@ -662,6 +675,7 @@ test "an adventurer's habits get an answer" {
 const detours: List<Text> = [
   "wait", "wait 3", "take", "drop all", "wake", "hush", "gong", "go @", "lure 1 to @",
   "lure all from @", "collapse @", "take all", "take kit", "drop 2", "lure all kits to @",
+  "dig A", "dig B", "dig C",
 ]
 
 // The deeper levels are too slow to deal for each run, and add no cause of their own.
@@ -669,6 +683,7 @@ const dealt_games: List<Session> = [
   Session.new(1, :topsoil),
   Session.new(2, :roots),
   Session.new(3, :clay),
+  chalk_game,
 ]
 
 // Follows the solution for a while, so that some days are nearly won, and then strays from it.
