@@ -17,19 +17,38 @@ proof fn lost_fails_audit(warren: Warren) {
   if warren.is_approved() {
     prove warren.bells_to_come() == 0
     prove every at in 0..warren.chambers.size { warren.ends_true(at) }
+    prove not warren.misses_blank(none) and not warren.misses_error(none)
   }
 }
 
-// A move fills at most the blank that it walks into, and opens no tunnel.
-proof fn stays_lost(before: Warren, action: Action, after: Warren) {
-  require before.allows(action), has_other_effects(before, action, after)
-  require after.turn == before.turn + 1 and after.dusk == before.dusk
-  require after.checks_hat == before.checks_hat and after.total() >= before.total()
-  require keeps_ink(before.chambers, after.chambers), before.leaves_herds(action, after)
-  require every at, chamber in before.chambers {
-    at == after.here or after.chambers[at].written == chamber.written
-  }
+// Digging where there's no rubble would reach nothing new.
+proof fn only_rubble_counts(warren: Warren, dug: Size?) {
+  require every at, tunnel in warren.tunnels { dug != at or tunnel.passage is not :collapsed }
+  claim if warren.misses_blank(none) { warren.misses_blank(dug) }
+  claim if warren.misses_error(none) { warren.misses_error(dug) }
 
+  prove every region: List<Size> {
+    if warren.is_confined_to(region, none) { warren.is_confined_to(region, dug) }
+  }
+}
+
+// The move is allowed, and leads from one warren to the other.
+spec fn is_step(before: Warren, action: Action, after: Warren) -> Bool {
+  before.allows(action)
+    and has_other_effects(before, action, after)
+    and after.turn == before.turn + 1
+    and after.dusk == before.dusk
+    and keeps_ink(before.chambers, after.chambers)
+    and before.leaves_herds(action, after)
+    and every at, chamber in before.chambers {
+      (action is :walk(to) and at == to) or after.chambers[at].written == chamber.written
+    }
+}
+
+// A move fills at most the blank that it walks into, and any dig has been allowed for.
+proof fn stays_lost(before: Warren, action: Action, after: Warren) {
+  require is_step(before, action, after)
+  require after.checks_hat == before.checks_hat and after.total() >= before.total()
   claim if before.is_lost() { after.is_lost() }
 
   // A full form can't gain any ink, and the rabbits never get fewer.
@@ -40,14 +59,61 @@ proof fn stays_lost(before: Warren, action: Action, after: Warren) {
   // The blanks can't run out faster than the turns.
   prove blank_count(after.chambers) >= blank_count(before.chambers) - 1
 
+  if action is :dig(to) {
+    digs_in_vain(before, to, after)
+  } else {
+    stays_sealed(before, action, after)
+  }
+}
+
+// Any other move leaves each dig as useless as it was.
+proof fn stays_sealed(before: Warren, action: Action, after: Warren) {
+  require is_step(before, action, after), action is not :dig(_)
+  require before.can_afford_dig() or not after.can_afford_dig()
+  claim if before.is_sealed_off() { after.is_sealed_off() }
+  claim if before.is_beyond_mending() { after.is_beyond_mending() }
+
+  prove every dug: Size? {
+    (after.misses_blank(dug) or not before.misses_blank(dug))
+      and (after.misses_error(dug) or not before.misses_error(dug))
+  } by {
+    still_misses(before, action, after, dug)
+  }
+}
+
+// A dig was either allowed for, or takes a turn that couldn't be spared.
+proof fn digs_in_vain(before: Warren, to: Size, after: Warren) {
+  require is_step(before, :dig(to), after)
+  claim if before.is_sealed_off() or before.is_beyond_mending() { after.is_lost() }
+
+  if before.can_afford_dig() {
+    dug = before.tunnels.find_where(tunnel => connects(tunnel, before.here, to))
+    still_misses(before, :dig(to), after, dug)
+  } else {
+    prove blank_count(after.chambers) == blank_count(before.chambers)
+    if not after.is_out_of_time() {
+      prove before.bells_to_come() == 0
+      prove every at, chamber in after.chambers { is_true(chamber) == before.ends_true(at) }
+    }
+  }
+}
+
+// What digging `dug` wouldn't reach stays out of reach, so long as no other tunnel is dug, either
+// by this move or `later`.
+proof fn still_misses(before: Warren, action: Action, after: Warren, dug: Size?) {
+  require is_step(before, action, after)
+  require if action is :dig(to) { reconnects(before.tunnels, dug, before.here, to) }
+  claim if before.misses_blank(dug) { after.misses_blank(dug) }
+  claim if before.misses_error(dug) { after.misses_error(dug) }
+
   // Whatever shut the census taker in still does.
   prove every region: List<Size> {
-    if before.is_shut_in(region, none) { after.is_shut_in(region, none) }
+    if before.is_shut_in(region, dug) { after.is_shut_in(region, dug) }
   }
 
   // What's out of reach goes on as if it had been left alone.
   prove every region: List<Size> {
-    if before.fails_outside(region, none) { after.fails_outside(region, none) }
+    if before.fails_outside(region, dug) { after.fails_outside(region, dug) }
   } by {
     keeps_forecast(before, action, after, region)
   }
@@ -71,6 +137,7 @@ proof fn keeps_forecast(before: Warren, action: Action, after: Warren, region: [
   require after.turn == before.turn + 1 and after.dusk == before.dusk
   require after.chambers.size == before.chambers.size, before.leaves_herds(action, after)
   require before.is_confined_to(region, none)
+  require if action is :dig(to) { region.has(to) }
   claim after.is_confined_to(region, none)
   claim agree_outside(
     region,

@@ -16,6 +16,7 @@ pub spec fn can_follow(before: Warren, after: Warren) -> Bool {
     and after.turn >= before.turn
     and after.dusk == before.dusk
     and after.checks_hat == before.checks_hat
+    and (before.spade is :straight or after.spade == before.spade)
     and (after.is_lost() or not before.is_lost())
 }
 
@@ -32,7 +33,12 @@ pub spec fn Warren.is_approved(self) -> Bool {
 pub spec fn Warren.is_lost(self) -> Bool {
   opaque
 
-  @is_overfull() or @is_out_of_time() or @is_sealed_off() or @is_beyond_mending()
+  @is_overfull() or @is_out_of_time() or @is_sealed_off() or @is_beyond_mending() or @is_rejected()
+}
+
+// A dig on the last turn can bring a chamber within reach, too late to mend it.
+spec fn Warren.is_rejected(self) -> Bool {
+  @turn >= @dusk and any chamber in @chambers { not is_true(chamber) }
 }
 
 spec fn Warren.is_overfull(self) -> Bool {
@@ -56,33 +62,30 @@ spec fn Warren.can_afford_dig(self) -> Bool {
 
 // A blank can't be reached, whatever is done with the spade.
 spec fn Warren.is_sealed_off(self) -> Bool {
-  @misses_blank(none)
-    and (not @can_afford_dig() or every tunnel in @tunnels { @misses_blank(tunnel) })
+  every dug: Size? {
+    if dug is none or @can_afford_dig() { @misses_blank(dug) }
+  }
 }
 
-spec fn Warren.misses_blank(self, dug: Tunnel?) -> Bool {
+spec fn Warren.misses_blank(self, dug: Size?) -> Bool {
   any region: List<Size> { @is_shut_in(region, dug) }
 }
 
-spec fn Warren.is_shut_in(self, region: [Size], dug: Tunnel?) -> Bool {
+spec fn Warren.is_shut_in(self, region: [Size], dug: Size?) -> Bool {
   @is_confined_to(region, dug)
     and any at, chamber in @chambers { chamber.written is none and not region.has(at) }
 }
 
 // The census taker is in these chambers, and no open tunnel leaves them. Nor does the one to be
 // dug.
-spec fn Warren.is_confined_to(self, region: [Size], dug: Tunnel?) -> Bool {
-  region.has(@here)
-    and not (dug is some(reopened) and leaves(reopened, region))
-    and every tunnel in @tunnels { tunnel.passage is :collapsed or not leaves(tunnel, region) }
-}
-
-spec fn leaves(tunnel: Tunnel, region: [Size]) -> Bool {
-  region.has(tunnel.from) != region.has(tunnel.to)
+spec fn Warren.is_confined_to(self, region: [Size], dug: Size?) -> Bool {
+  region.has(@here) and every at, tunnel in @tunnels {
+    (tunnel.passage is :collapsed and dug != at) or region.has(tunnel.from) == region.has(tunnel.to)
+  }
 }
 
 // No rubble parts the census taker from any of these chambers, once the dig is done.
-spec fn Warren.can_reach_all(self, chambers: [Size], dug: Tunnel?) -> Bool {
+spec fn Warren.can_reach_all(self, chambers: [Size], dug: Size?) -> Bool {
   every region: List<Size> {
     if @is_confined_to(region, dug) {
       every at in chambers { region.has(at) }
@@ -92,15 +95,16 @@ spec fn Warren.can_reach_all(self, chambers: [Size], dug: Tunnel?) -> Bool {
 
 // Whatever is done with the spade, a chamber that can't be reached won't hold its figure at dusk.
 spec fn Warren.is_beyond_mending(self) -> Bool {
-  @misses_error(none)
-    and (not @can_afford_dig() or every tunnel in @tunnels { @misses_error(tunnel) })
+  every dug: Size? {
+    if dug is none or @can_afford_dig() { @misses_error(dug) }
+  }
 }
 
-spec fn Warren.misses_error(self, dug: Tunnel?) -> Bool {
+spec fn Warren.misses_error(self, dug: Size?) -> Bool {
   any region: List<Size> { @fails_outside(region, dug) }
 }
 
-spec fn Warren.fails_outside(self, region: [Size], dug: Tunnel?) -> Bool {
+spec fn Warren.fails_outside(self, region: [Size], dug: Size?) -> Bool {
   @is_confined_to(region, dug)
     and any at in 0..@chambers.size { not region.has(at) and not @ends_true(at) }
 }
@@ -185,8 +189,8 @@ spec fn connects(tunnel: Tunnel, a: Int, b: Int) -> Bool {
   (tunnel.from == a and tunnel.to == b) or (tunnel.from == b and tunnel.to == a)
 }
 
-spec fn reconnects(dug: Tunnel?, a: Int, b: Int) -> Bool {
-  dug is some(tunnel) and connects(tunnel, a, b)
+spec fn reconnects(tunnels: [Tunnel], dug: Size?, a: Int, b: Int) -> Bool {
+  dug is some(at) and tunnels.get(at) is some(tunnel) and connects(tunnel, a, b)
 }
 
 // Every tunnel ends in chambers, and no two chambers are joined twice.

@@ -36,6 +36,12 @@ pub type Session {
       or ((old @warren).is_approved() and Int(@level) == Int(old @level) + 1)
   }
 
+// In any sitting, no two turns on the form are digs.
+pub proof fn has_one_dig_at_most(game: Session, first: Size, later: Size) {
+  require first < later < game.entries.size
+  claim not (game.entries[first].move is :dig(_) and game.entries[later].move is :dig(_))
+}
+
 pub fn Session.new(seed: Int, level: Level) -> Session {
   dealt = puzzle.generate(seed, level)
   Session { seed, level, warren: dealt.start, plan: dealt.solution, puzzle: dealt }

@@ -1,4 +1,4 @@
-import ./samples { corridor, square, waits }
+import ./samples { corridor, square, waits, with_spade }
 import ./solver
 import ./warren { LostCause, Rabbits, Setup }
 
@@ -555,13 +555,13 @@ test "undo and help point to the diary and to going back" {
 }
 
 // A has sweethearts' tunnels to B, on the west, and to C. The long way round is by E.
-const chalk_game = Session.new(3, :chalk)
+fn chalk_game() -> Session { Session.new(3, :chalk) }
 
 const dug_to_belfry = "You dig out the tunnel to the Belfry (B). The spade bends, as specified."
 const spade_bent = "The spade is bent. A new one takes six weeks. (No time has passed.)"
 
 test "level 4 issues the spade, and help lists it" {
-  var game = copy chalk_game
+  var game = chalk_game()
   expect game.opening()
     .join(" ")
     .contains(
@@ -572,7 +572,7 @@ test "level 4 issues the spade, and help lists it" {
 }
 
 test "a dug tunnel is drawn plain, and can be walked" {
-  var game = copy chalk_game
+  var game = chalk_game()
   expect game.say("collapse B").contains("|=XXX=| RR           +1 due |")
   reply = game.respond(each("dig B", "dig west", "dig the tunnel to B"))
   expect reply == [dug_to_belfry, ""] + game.respond("look")
@@ -582,7 +582,7 @@ test "a dug tunnel is drawn plain, and can be walked" {
 }
 
 test "a refused dig says why, and costs neither time nor the spade" {
-  var game = copy chalk_game
+  var game = chalk_game()
   (line, reason) = each(
     ("dig", "Put it like this: dig B"),
     ("dig north", "To the north there's only earth."),
@@ -592,11 +592,11 @@ test "a refused dig says why, and costs neither time nor the spade" {
   )
 
   expect game.say(line) == "{reason} (No time has passed.)"
-  expect game == chalk_game
+  expect game == chalk_game()
 }
 
 test "a tunnel that's collapsed again stays shut" {
-  var game = copy chalk_game
+  var game = chalk_game()
   expect game.say("collapse B, dig the tunnel to B, collapse B").contains("It had done nothing.")
   expect game.say(each("dig B", "dig G")) == spade_bent
 }
@@ -609,15 +609,15 @@ test "level 3 has no spade" {
 }
 
 test "the diary and quit word a dig by its chamber, and quit's lines bend the spade again" {
-  var game = copy chalk_game
+  var game = chalk_game()
   _ = game.say("collapse B, go C, go E, go B, wait 3, dig east")
   expect game.respond("diary")[7..] == ["   7  wait", "   8  dig A (bell)"]
-  expect game.resumed_from(chalk_game) == game
+  expect game.resumed_from(chalk_game()) == game
   expect game.respond("quit")[2..] == ["  collapse B, go C, go E, go B", "  wait 3, dig A"]
 }
 
 test "thinking keeps the spade, and going back restores it only from before the dig" {
-  var game = copy chalk_game
+  var game = chalk_game()
   expect game.say("think collapse C, dig C").contains("22 turns to dusk")
   expect game.say("collapse B, dig B, go B").contains(dug_to_belfry)
   _ = game.say("retry 2")
@@ -625,11 +625,11 @@ test "thinking keeps the spade, and going back restores it only from before the 
   _ = game.say("retry 1")
   expect game.say("dig west").starts_with(dug_to_belfry)
   _ = game.say("retry")
-  expect game == chalk_game
+  expect game == chalk_game()
 }
 
 test "nothing calls a sealed day lost until the spade is bent" {
-  var game = copy chalk_game
+  var game = chalk_game()
   (moves, is_lost) =
     each(("collapse B, collapse C", false), ("collapse B, dig B, collapse B, collapse C", true))
 
@@ -640,7 +640,7 @@ test "nothing calls a sealed day lost until the spade is bent" {
 
 test "a hint doesn't think of digging, but can retrace the player's dig to a win" {
   set_time_limit(120s)
-  var game = copy chalk_game
+  var game = chalk_game()
   _ = game.say("take 2, go C, wake, go E, go G, wake, go E, go B, go F, wake, collapse B")
   expect game.say("hint") == "{cant_see} {back_to(10)}"
   _ = game.say("dig B")
@@ -678,12 +678,18 @@ const detours: List<Text> = [
   "dig A", "dig B", "dig C",
 ]
 
-// The deeper levels are too slow to deal for each run, and add no cause of their own.
+fn small_game_with_spade() -> Session {
+  start = Warren.new(with_spade(corridor([1, 1, 1], 20)))
+  dealt = Puzzle { sites: square[..3], start, solution: [:walk(1), :walk(2)] }
+  Session { seed: 1, level: :chalk, warren: start, plan: dealt.solution, puzzle: dealt }
+}
+
+// The deeper levels are too slow to deal for each run, so a small warren stands in for them.
 const dealt_games: List<Session> = [
   Session.new(1, :topsoil),
   Session.new(2, :roots),
   Session.new(3, :clay),
-  chalk_game,
+  small_game_with_spade(),
 ]
 
 // Follows the solution for a while, so that some days are nearly won, and then strays from it.

@@ -144,15 +144,15 @@ fn Warren.is_open(self, a: Size, b: Size) -> Bool {
   @tunnels.any(tunnel => tunnel.joins(a, b) and tunnel.passage != :collapsed)
 }
 
-// The chambers that are joined to this one by an open tunnel, or by one that's imagined as dug out.
-pub fn Warren.neighbors(self, chamber: Size, dug: Tunnel? = none) -> List<Size> {
+// The chambers that an open tunnel joins to this one. The tunnel at position `dug` counts as open.
+pub fn Warren.neighbors(self, chamber: Size, dug: Size? = none) -> List<Size> {
   claim every at in 0..@chambers.size {
-    result.has(at) == (has_way(@tunnels, chamber, at) or reconnects(dug, chamber, at))
+    result.has(at) == (has_way(@tunnels, chamber, at) or reconnects(@tunnels, dug, chamber, at))
   }
 
   var neighbors = List<Size>()
   for at in 0..@chambers.size {
-    if @is_open(chamber, at) or (dug is some(tunnel) and tunnel.joins(chamber, at)) {
+    if @is_open(chamber, at) or (dug is some(position) and @tunnels[position].joins(chamber, at)) {
       neighbors.push(at)
     }
   }
@@ -199,8 +199,16 @@ pub fn Warren.act(edit self, action: Action) -> List<Size>? {
     @total() == old @total() + (if result is some(litters) { litters.sum() } else { 0 })
   }
 
-  // Unless a tool is used, a chamber changes by its litter at the bell, and in no other way.
-  claim if succeeds and action is :wait | :walk(_) {
+  // Digging moves nobody, costs no carrot and writes no figure.
+  claim if action is :dig(_) {
+    @here == old @here
+      and @carrots == old @carrots
+      and @hat.grown + @hat.kits == old @hat.grown + old @hat.kits
+      and every at, chamber in old @chambers { @chambers[at].written == chamber.written }
+  }
+
+  // With these moves, a chamber changes by its litter at the bell, and in no other way.
+  claim if succeeds and action is :wait | :walk(_) | :dig(_) {
     every at, chamber in old @chambers {
       if result is none {
         @chambers[at].rabbits == chamber.rabbits
@@ -411,7 +419,7 @@ pub fn Warren.blanks(self) -> Int { @chambers.count(chamber => chamber.written i
 
 pub type LostCause = too_many_rabbits | too_little_time | sealed_off | beyond_mending
 
-pub const no_digging: List<Tunnel?> = [none]
+pub const no_digging: List<Size?> = [none]
 
 // Says why the audit can no longer be passed, if that's plain. A game can also be lost subtly.
 pub fn Warren.lost_cause(self) -> LostCause? {
@@ -423,30 +431,47 @@ pub fn Warren.lost_cause(self) -> LostCause? {
     none => not @is_beyond_mending()
   }
 
-  @lost_cause_despite(@possible_digs())
+  digs = @possible_digs()
+  prove every dug: Size? {
+    if @can_afford_dig() and not digs.has(dug) {
+      (@misses_blank(dug) or not @misses_blank(none))
+        and (@misses_error(dug) or not @misses_error(none))
+    }
+  } by {
+    only_rubble_counts(self, dug)
+  }
+
+  @lost_cause_despite(digs)
 }
 
-// Each tunnel that the spade might yet reopen, and none for leaving it unused.
-fn Warren.possible_digs(self) -> List<Tunnel?> {
+// The position of each tunnel that the spade might yet reopen, and none for leaving it unused.
+fn Warren.possible_digs(self) -> List<Size?> {
+  claim every dug: Size? {
+    result.has(dug) == match dug {
+      none => true
+      some(at) => @can_afford_dig() and @tunnels.get(at)?.passage is some(:collapsed)
+    }
+  }
+
   var digs = copy no_digging
 
   // A dig only helps if there's a turn after it, and one for each blank.
   if @spade != :straight or @turns_left() <= max(@blanks(), 1) { return digs }
-  for tunnel in @tunnels {
-    if tunnel.passage == :collapsed { digs.push(tunnel) }
+  for at, tunnel in @tunnels {
+    if tunnel.passage == :collapsed { digs.push(at) }
   }
 
   digs
 }
 
 // Rubble is a cause only if it would be one whichever one of these digs were chosen.
-pub fn Warren.lost_cause_despite(self, digs: [Tunnel?]) -> LostCause? {
+pub fn Warren.lost_cause_despite(self, digs: [Size?]) -> LostCause? {
   if @lost_cause_at_a_glance(digs) is some(cause) { return cause }
   if digs.all(dug => @has_sealed_error(dug)) { :beyond_mending } else { none }
 }
 
 // The causes that can be seen without a forecast.
-pub fn Warren.lost_cause_at_a_glance(self, digs: [Tunnel?]) -> LostCause? {
+pub fn Warren.lost_cause_at_a_glance(self, digs: [Size?]) -> LostCause? {
   blanks = @blanks()
   if blanks > @turns_left() { return :too_little_time }
   if blanks > 0 {
@@ -463,7 +488,7 @@ pub fn Warren.rabbit_total(self) -> Int {
 
 pub fn Warren.written_total(self) -> Int { @chambers.sum(chamber => chamber.written else 0) }
 
-fn Warren.has_sealed_blank(self, dug: Tunnel?) -> Bool {
+fn Warren.has_sealed_blank(self, dug: Size?) -> Bool {
   claim if result { @misses_blank(dug) }
 
   if @tunnels.all(tunnel => tunnel.passage != :collapsed) { return false }
@@ -472,7 +497,7 @@ fn Warren.has_sealed_blank(self, dug: Tunnel?) -> Bool {
 }
 
 // No move touches a chamber that's out of reach, so its forecast for dusk is final.
-fn Warren.has_sealed_error(self, dug: Tunnel?) -> Bool {
+fn Warren.has_sealed_error(self, dug: Size?) -> Bool {
   claim result == @misses_error(dug)
 
   reached = @reachable(dug)
@@ -484,7 +509,7 @@ fn Warren.has_sealed_error(self, dug: Tunnel?) -> Bool {
 }
 
 // The chambers that open tunnels lead to from here, and this one. `dug` counts as open.
-fn Warren.reachable(self, dug: Tunnel?) -> List<Size> {
+fn Warren.reachable(self, dug: Size?) -> List<Size> {
   claim @is_confined_to(result, dug)
   claim @can_reach_all(result, dug)
 
@@ -492,7 +517,7 @@ fn Warren.reachable(self, dug: Tunnel?) -> List<Size> {
   while explored < reached.size {
     invariant every at in 0..explored {
       every to in 0..@chambers.size {
-        if has_way(@tunnels, reached[at], to) or reconnects(dug, reached[at], to) {
+        if has_way(@tunnels, reached[at], to) or reconnects(@tunnels, dug, reached[at], to) {
           reached.has(to)
         }
       }
@@ -506,7 +531,7 @@ fn Warren.reachable(self, dug: Tunnel?) -> List<Size> {
       invariant @can_reach_all(reached, dug)
 
       prove has_way(@tunnels, reached[explored], neighbor)
-        or reconnects(dug, reached[explored], neighbor)
+        or reconnects(@tunnels, dug, reached[explored], neighbor)
       prove every region: List<Size> {
         if @is_confined_to(region, dug) { region.has(neighbor) }
       }
