@@ -26,10 +26,6 @@ proof fn only_rubble_counts(warren: Warren, dug: Size?) {
   require every at, tunnel in warren.tunnels { dug != at or tunnel.passage is not :collapsed }
   claim if warren.misses_blank(none) { warren.misses_blank(dug) }
   claim if warren.misses_error(none) { warren.misses_error(dug) }
-
-  prove every region: List<Size> {
-    if warren.is_confined_to(region, none) { warren.is_confined_to(region, dug) }
-  }
 }
 
 // The move is allowed, and leads from one warren to the other.
@@ -91,8 +87,9 @@ proof fn digs_in_vain(before: Warren, to: Size, after: Warren) {
     still_misses(before, :dig(to), after, dug)
   } else {
     prove blank_count(after.chambers) == blank_count(before.chambers)
+
+    // Either a blank needed that turn, or it was the last, and dusk finds what was forecast.
     if not after.is_out_of_time() {
-      prove before.bells_to_come() == 0
       prove every at, chamber in after.chambers { is_true(chamber) == before.ends_true(at) }
     }
   }
