@@ -2,8 +2,8 @@
 
 A puzzle game for the terminal. You take the census of a warren in permanent ink: the first time you
 enter a chamber, its population goes on the form. The rabbits keep breeding and the Auditor comes at
-dusk, so you have to make the warren match the paperwork, with a hat, some carrots, a few aunts and a
-dinner gong. There are six levels, dug afresh from each seed.
+dusk, so you have to make the warren match the paperwork, with a hat, some carrots, a few aunts, a
+spade and a dinner gong. There are six levels, dug afresh from each seed.
 
     stet build
     tmp/main                       # a random seed, from level 1
@@ -14,6 +14,9 @@ as it would be, and `hint` suggests a move. This line wins the first level of `-
 
     lure 1 to B, wait 2, take 1, drop 1, wait 3, go B, go A, go C, go D, audit
 
+From level 4, `dig B` reopens a tunnel that you collapsed, without its sweethearts. The spade is good
+for one dig on each form.
+
 `diary` lists your turns, and `retry 3` repeats the first three on a fresh form. When the day is lost,
 `hint` says which turn to go back to. Nothing is saved, but `quit` prints the lines that bring the day
 back.
@@ -22,13 +25,14 @@ back.
 About each move:
 - It's accepted just when the rules allow it. Then it takes one turn, and otherwise changes nothing.
 - It leaves just the grown rabbits and kits that the rules say in every chamber and in the hat, and
-  does just what they say to the carrots, the aunts, the tunnels and where you stand.
+  does just what they say to the carrots, the aunts, the tunnels, the spade and where you stand.
 - A figure is the number of rabbits that were in the chamber when you first entered, and no move
   changes it.
 - No move loses a rabbit. The total changes only by the kits that are born at a bell.
 - The bell rings every fourth turn before dusk, after that turn's move, and gives each chamber just
   the kits that the breeding rule says.
 - The hat never holds more than three.
+- No form has two digs on it. A dig moves no rabbit, costs no carrot and writes no figure.
 
 About each line that you type:
 - It keeps every figure, loses no rabbit, and adds none unless a bell rings. The exceptions start a
@@ -52,7 +56,9 @@ About the end of the day:
   The verdict is APPROVED if so, and REJECTED if not.
 - When the game finds that a day can't be won, the reason that it finds is true, and no lines of
   moves can win that day.
-- It finds a reason whenever a chamber that you can't reach won't hold its figure at dusk.
+- It finds a reason whenever a chamber that you can't reach won't hold its figure at dusk. While you
+  have the spade and a turn to spare for it, that means whenever every dig would leave such a chamber
+  out of reach. The length of the walk isn't counted.
 
 The proofs are about calls that return, so they don't rule out a crash. They stop at the moves that
 a line is read as, and at the numbers behind the text.
@@ -62,7 +68,7 @@ a line is read as, and at the numbers behind the text.
   and have to leave every figure true at dusk and the hat empty. It's proved that no warren is dealt
   without passing this check, and that typing a line does what it did there.
 - A hinted move is the first step of a plan whose words have just been read and played to a win in
-  the same way. The search can miss a win, and then says that it can't see one.
+  the same way. The search can miss a win, and then says that it can't see one. It never tries a dig.
 - A warren's tunnels end in its chambers, and no two chambers are joined twice.
 
 ## What's only tested
@@ -72,6 +78,7 @@ a line is read as, and at the numbers behind the text.
   it takes up to about six seconds on the deepest level, where the search is cut short after a fixed
   amount of work. A hint that first fails to see a way takes a second or two more.
 - That the lines that `quit` prints bring back the same warren.
+- That `solution` never digs.
 - That a seed deals what it always has, for four seeds on every level.
 - That each level has its own chambers, turns and tools, and that the hat is lifted from level 4.
 - Which moves your words mean, which words are mistakes, and that a line's moves are made in order.
