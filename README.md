@@ -48,27 +48,28 @@ About going back:
   before it left. Only `retry` and a new level remove a turn from it, and nothing rewrites one.
 - `retry 3` gives exactly the warren that you had after turn 3, and forgets just the later turns. So
   the figures written by then are as they were. It's refused unless you've got past that turn.
-- The search for a turn to go back to gives 0, or else an earlier turn that isn't announced as lost,
-  and at which a hint's own search sees a win. That holds even if it's cut short.
+- The turn that's chosen for you to go back to is dawn, or an earlier turn from which a hint can see
+  a win.
 
 About the end of the day:
 - The audit passes just when every figure is written and true, and the hat is empty if it's checked.
   The verdict is APPROVED if so, and REJECTED if not.
 - When the game finds that a day can't be won, the reason that it finds is true, and no lines of
   moves can win that day.
-- It finds a reason whenever a chamber that you can't reach won't hold its figure at dusk. While you
-  have the spade and a turn to spare for it, that means whenever every dig would leave such a chamber
-  out of reach. The length of the walk isn't counted.
+- It finds that the day is lost whenever rubble cuts you off from a chamber that's bound to fail the
+  audit. The exception is when you have the spade and a turn to spare, and one dig would open a way
+  to every such chamber, even if you haven't time to walk there.
 
-The proofs are about calls that return, so they don't rule out a crash. They stop at the moves that
-a line is read as, and at the numbers behind the text.
+The proofs don't rule out a crash. They cover what the game does once it has read your words. How it
+reads them, and the text that it prints, are mostly only tested.
 
 ## What's checked as it runs
 - Before a warren is dealt, the lines that `solution` prints are read and played as yours would be,
   and have to leave every figure true at dusk and the hat empty. It's proved that no warren is dealt
   without passing this check, and that typing a line does what it did there.
 - A hinted move is the first step of a plan whose words have just been read and played to a win in
-  the same way. The search can miss a win, and then says that it can't see one. It never tries a dig.
+  the same way. The search can miss a win, and then says that it can't see one. It never tries a dig,
+  though after you go back, a hint may repeat a dig of your own.
 - A warren's tunnels end in its chambers, and no two chambers are joined twice.
 
 ## What's only tested
@@ -82,6 +83,7 @@ a line is read as, and at the numbers behind the text.
 - That a seed deals what it always has, for four seeds on every level.
 - That each level has its own chambers, turns and tools, and that the hat is lifted from level 4.
 - Which moves your words mean, which words are mistakes, and that a line's moves are made in order.
+- That `retry` with a number is understood as going back.
 - That the other plain losses are noticed, which reason is given if several apply, and that the
   warning is printed just when a reason is found. A subtle loss isn't noticed.
 - The forecasts: the map's numbers for dusk, what `think` shows, and "Touch nothing, and you'll pass".
