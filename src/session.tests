@@ -524,6 +524,27 @@ test "a hint sends the player to the latest turn that has a hint, and the hints 
   }
 }
 
+test "a hint sees the solution again, after an earlier hint has left it" {
+  set_time_limit(120s)
+  var game = Session.new(3, :chalk)
+  for line in ["take 2, wait 2", "hint", "retry 1", "go C, wake"] { _ = game.say(line) }
+  expect game.say("hint").ends_with("I'd go E.\"")
+}
+
+test "a hint sees the player's own win, even after a plain retry" {
+  set_time_limit(120s)
+  var game = Session.new(242, :flint)
+  twenty_turns = "b, wake, gong, wait, a, c, g, wake, c, a, wake, gong, wait 2, b, "
+    + "lure 3 to e, e, lure 2 kits to f, b, hush"
+
+  expect game.say("{twenty_turns}, lure 7 to d, d, f, h").contains("APPROVED")
+  _ = game.say("retry 20")
+  expect game.say("hint").ends_with("I'd lure 7 to D.\"")
+  _ = game.say("retry")
+  _ = game.say("{twenty_turns}, audit")
+  expect game.say("hint") == "The day is over. {back_to(20)}"
+}
+
 test "quit lists the turns so far, with each run of waits as one order" {
   var game = Session.new(1, :topsoil)
   (lines, listed): (List<Text>, List<Text>) = each(
