@@ -545,6 +545,63 @@ test "a hint sees the player's own win, even after a plain retry" {
   expect game.say("hint") == "The day is over. {back_to(20)}"
 }
 
+// The search never digs or lures five, so it can't finish this solution or any of `unseen_wins`.
+fn game_of_five() -> Session {
+  five = Rabbits { grown: 5 }
+  start = Warren.new(Setup { ..with_spade(corridor([5, 0], 4)), carrots: 10, checks_hat: true })
+  solution: List<Action> = [:wait, :lure_to(1, five), :lure_from(1, five), :walk(1)]
+  dealt = Puzzle { sites: square[..2], start, solution }
+  Session { seed: 1, level: :chalk, warren: start, plan: dealt.solution, puzzle: dealt }
+}
+
+const unseen_wins: List<Text> = [
+  "wait, collapse B, dig B, go B",
+  "wait, go B, lure 5 from A, lure 5 to A",
+  "go B, lure 5 from A, wait, lure 5 to A",
+]
+
+const other_lines: List<Text> = ["wait", "wait 2", "go B", "hint", "audit", "retry", "retry 1"]
+
+type Deed = win(u8) | other(u8)
+
+test "whatever came before, hints see a win all along the solution and the last win" (
+  deeds: List<Deed>,
+) {
+  var game = game_of_five(), last_win = List<Action>()
+  for deed in deeds {
+    lines: List<Text> = match deed {
+      :win(pick) => ["retry", unseen_wins[Int(pick) % unseen_wins.size]]
+      :other(pick) => [other_lines[Int(pick) % other_lines.size]]
+    }
+
+    for line in lines {
+      if game.say(line).contains("APPROVED") { last_win = diary.moves(game.entries) }
+    }
+
+    game.check_hints_along(game.puzzle.solution)
+    game.check_hints_along(last_win)
+  }
+}
+
+// Goes back to where the diary leaves this win, and then follows it. At each turn, a hint has to
+// give a move, and after throwing the day away there, it mustn't name an earlier turn.
+fn Session.check_hints_along(self, win: [Action]) {
+  var game = copy self
+  if @entries.find_where(entry => win.get(entry.before.turn) != entry.move) is some(turn) {
+    _ = game.say("retry {turn}")
+  }
+
+  for turn in game.warren.turn..win.size {
+    var asker = copy game, idler = copy game
+    expect asker.say("hint").contains("I'd ") or passes_untouched(game.warren)
+    if idler.say("audit").contains("REJECTED") {
+      expect idler.hinted_turn() is some(named) and named >= turn
+    }
+
+    _ = game.say(orders.spell(win[turn]))
+  }
+}
+
 test "quit lists the turns so far, with each run of waits as one order" {
   var game = Session.new(1, :topsoil)
   (lines, listed): (List<Text>, List<Text>) = each(
