@@ -25,6 +25,9 @@ None.
     from there, I win.
 14. **I dig at most once on a form.**
 15. **Digging moves no rabbit, costs no carrot and writes no figure.**
+16. **While I follow the printed solution or my last win, a hint sees a win.** My last win is the last
+    day that was approved on this level, and no `retry` forgets it. A hint never sends me back further
+    than the latest turn at which I was following either.
 
 ## Other rules
 - Every move takes one turn. The bell rings after the turn's move, so a chamber that's entered on
@@ -78,8 +81,9 @@ None.
 - When the day is announced as lost, when it can't see a way, and after a rejected audit, `hint`
   names the latest earlier turn at which a hint would see a win, which may be 0. Where finding that
   would take over five seconds or so, it may name an earlier one. The same lines get the same answer.
-- Hints keep to the last win that they saw, even after going back to a turn after dawn. So they may
-  retrace my own moves.
+- Hints keep to the last win that they saw, even after going back to a turn after dawn. If the rest of
+  it no longer wins, they try the printed solution, then my last win, and only then search. So they
+  may retrace my own moves.
 - Nothing is saved. `quit` prints the seed and the level. After at least one turn, and before dusk,
   it adds the lines that bring the day back. Once a level from 1 to 5 is approved, and until any
   `retry` or `next`, it names the next level. The end of the input also ends the game.

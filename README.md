@@ -68,8 +68,9 @@ reads them, and the text that it prints, are mostly only tested.
   and have to leave every figure true at dusk and the hat empty. It's proved that no warren is dealt
   without passing this check, and that typing a line does what it did there.
 - A hinted move is the first step of a plan whose words have just been read and played to a win in
-  the same way. The search can miss a win, and then says that it can't see one. It never tries a dig,
-  though after you go back, a hint may repeat a dig of your own.
+  the same way. A hint tries the printed solution and your last win on this level before it searches.
+  The search can miss a win, and then says that it can't see one. It never tries a dig, though after
+  you go back, a hint may repeat a dig of your own.
 - A warren's tunnels end in its chambers, and no two chambers are joined twice.
 
 ## What's only tested
@@ -78,6 +79,7 @@ reads them, and the text that it prints, are mostly only tested.
 - That the turn that a hint names is the latest, and that obeying the hints from there wins. Finding
   it takes up to about six seconds on the deepest level, where the search is cut short after a fixed
   amount of work. A hint that first fails to see a way takes a second or two more.
+- That a hint sees a win for as long as you follow the printed solution or your last win.
 - That the lines that `quit` prints bring back the same warren.
 - That `solution` never digs.
 - That a seed deals what it always has, for four seeds on every level.

@@ -14,25 +14,24 @@ const full_patience = 3_500_000
 
 pub fn passes_untouched(warren: Warren) -> Bool { solver.wins(warren, []) }
 
-pub fn winning_moves(warren: Warren, sites: [Site], plan: [Action]) -> List<Action>? {
+pub fn winning_moves(warren: Warren, sites: [Site], plans: [List<Action>]) -> List<Action>? {
   claim if result is some(moves) { wins_as_hinted(warren, sites, moves) }
 
-  look_ahead(warren, sites, plan, widths.size).moves
+  look_ahead(warren, sites, plans, widths.size).moves
 }
 
-// Keeps to the plan, which has a move for each turn since dawn, if the rest of it still wins.
-// Otherwise tries up to this many searches.
-fn look_ahead(warren: Warren, sites: [Site], plan: [Action], searches: Size) -> Search {
+// Keeps to the first of the plans that still wins. Otherwise tries up to this many searches.
+fn look_ahead(warren: Warren, sites: [Site], plans: [List<Action>], searches: Size) -> Search {
   require searches <= widths.size
   claim if result.moves is some(moves) { wins_as_hinted(warren, sites, moves) }
   claim (result.moves is not none)
-    == ((warren.turn < plan.size and wins_as_hinted(warren, sites, plan[warren.turn..]))
+    == ((any plan in plans { still_wins(warren, sites, plan) })
       or (warren.lost_cause_despite(no_digging) is none and any at in 0..searches {
         solver.search(warren, widths[at]).moves is some(moves)
           and wins_as_hinted(warren, sites, moves)
       }))
 
-  if warren.turn < plan.size and wins_as_hinted(warren, sites, plan[warren.turn..]) {
+  if plans.first_where(plan => still_wins(warren, sites, plan)) is some(plan) {
     return Search { moves: copy plan[warren.turn..], effort: 0 }
   }
 
@@ -51,25 +50,30 @@ fn look_ahead(warren: Warren, sites: [Site], plan: [Action], searches: Size) -> 
   Search { moves: none, effort }
 }
 
+// Whether the rest of a plan wins from here. A plan has a move for each turn since dawn.
+fn still_wins(warren: Warren, sites: [Site], plan: [Action]) -> Bool {
+  warren.turn < plan.size and wins_as_hinted(warren, sites, plan[warren.turn..])
+}
+
 // Whether the moves win when they're typed in the words that hints give them, one to a line.
 fn wins_as_hinted(warren: Warren, sites: [Site], moves: [Action]) -> Bool {
   day.won_by_typing(warren, sites, orders.spell_plan(moves)) is not none
 }
 
 // The latest turn in the diary at which a hint would see a win. Once patience has run out, a turn
-// gets only the quickest search, so the answer may be an earlier one. Dawn needs no search, since
-// going back there brings back the solution.
+// gets only the plans and the quickest search, so the answer may be an earlier one. Dawn needs no
+// search, since the solution wins from there.
 pub fn turn_to_go_back_to(
   entries: [Entry],
   sites: [Site],
-  plan: [Action],
+  plans: [List<Action>],
   patience: Int = full_patience,
 ) -> Size {
   claim result == 0 or result < entries.size
 
   // However little patience there is, a hint at that turn will see a win.
   claim if result > 0 { entries[result].before.lost_cause() is none }
-  claim if result > 0 and winning_moves(entries[result].before, sites, plan) returns moves {
+  claim if result > 0 and winning_moves(entries[result].before, sites, plans) returns moves {
     moves is not none or passes_untouched(entries[result].before)
   }
 
@@ -78,7 +82,7 @@ pub fn turn_to_go_back_to(
     warren = entries[turn].before
     if warren.lost_cause() is not none { continue }
     if passes_untouched(warren) { return turn }
-    found = look_ahead(warren, sites, plan, if effort < patience { widths.size } else { 1 })
+    found = look_ahead(warren, sites, plans, if effort < patience { widths.size } else { 1 })
     if found.moves is not none { return turn }
     effort += found.effort
   }

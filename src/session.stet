@@ -24,6 +24,7 @@ pub type Session {
   // The latest winning plan, as a move for each turn since dawn. Hints keep to it while it works,
   // since a fresh search might not find it again. Going back keeps it, except to dawn.
   plan: List<Action>,
+  last_win: List<Action> = [],  // the moves of the last day that was approved on this level
   times_asked: Size = 0,
   pub readonly is_over: Bool = false,
 }
@@ -186,6 +187,7 @@ fn Session.play(edit self, text: Str) -> List<Text> {
   played = day.play(@warren, @puzzle.sites, line)
   @warren = played.warren
   @entries.extend(played.entries)
+  if @has_won() { @last_win = diary.moves(@entries) }
   events = played.events.flat_map(paragraph) + [""]
   if @warren.is_dusk() { return events + @audit() + [""] + @way_onward() }
   events + @map() + advice(@warren)
@@ -227,7 +229,7 @@ fn Session.hint(edit self) -> List<Text> {
   if @warren.lost_cause() is some(cause) { return @send_back(story.lost_cause(cause)) }
   if passes_untouched(@warren) { return advice(@warren) }
 
-  moves = hints.winning_moves(@warren, @puzzle.sites, @plan) else return @send_back(
+  moves = hints.winning_moves(@warren, @puzzle.sites, @known_wins()) else return @send_back(
     "An old rabbit studies your form for a long time. \"There may be a way, dear, but I can't see it.\""
   )
 
@@ -236,8 +238,11 @@ fn Session.hint(edit self) -> List<Text> {
   paragraph("An old rabbit murmurs, to nobody: \"If it were me, which it isn't, I'd {step}.\"")
 }
 
+// The kept plan comes first, so that hints don't change course while they're being obeyed.
+fn Session.known_wins(self) -> List<List<Action>> { [@plan, @puzzle.solution, @last_win] }
+
 fn Session.send_back(self, reason: Str) -> List<Text> {
-  turn = hints.turn_to_go_back_to(@entries, @puzzle.sites, @plan)
+  turn = hints.turn_to_go_back_to(@entries, @puzzle.sites, @known_wins())
   paragraph("{reason} RETRY {turn} takes you back to a day that can still be won.")
 }
 

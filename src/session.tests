@@ -404,9 +404,10 @@ test "retry with a number can stop partway through a wait, and forgets the later
 test "retry 0 is just retry" {
   var game = Session.new(1, :topsoil)
   _ = game.say(each("look", "wait 3", first_win))
+  last_win: List<Action> = if game.has_won() { diary.moves(game.entries) } else { [] }
   var plain = copy game
   expect game.respond(each("retry 0", "restart 000")) == plain.respond("retry")
-  expect game == Session.new(1, :topsoil)
+  expect game == Session { ..Session.new(1, :topsoil), last_win }
 }
 
 test "retry refuses a turn that isn't past, and anything but digits" {
