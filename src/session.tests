@@ -717,6 +717,25 @@ test "nothing calls a sealed day lost until the spade is bent" {
   }
 }
 
+// In each, the rubble is two or three chambers away, and one more wait leaves no turn after a dig.
+test "the warning comes as soon as the rubble is too far off to dig" {
+  set_time_limit(120s)
+  var game = Session.new(1, :chalk)
+  (moves, reason, turn) = each(
+    ("b, collapse a, c, e, d, g, wait 14", behind_rubble, 1),
+    (
+      "b, c, e, collapse f, d, g, collapse f, d, b, a, wait 9",
+      "A chamber that you haven't counted is sealed behind rubble.",
+      2,
+    ),
+  )
+
+  expect not game.say(moves).contains("RETRY")
+  expect game.say("think wait").ends_with("{reason} You open your eyes. None of it has happened.")
+  expect game.say("wait").ends_with("{reason} You may RETRY, ask for a HINT, or face the AUDIT.")
+  expect game.say("hint") == "{reason} {back_to(turn)}"
+}
+
 test "a hint doesn't think of digging, but can retrace the player's dig to a win" {
   set_time_limit(120s)
   var game = chalk_game()
