@@ -185,11 +185,36 @@ const ring: List<Tunnel> = [
 
 type Few = Int where 0 <= it <= 3
 
-// Whether a chamber that no walk leads to fails the audit, whichever tunnel is dug out.
+// Whether a chamber that no walk leads to fails the audit, whichever tunnel is dug out in time.
 fn Warren.fails_out_of_reach(self) -> Bool {
   spare_turns = @dusk - @turn - max(1, @figures().count(figure => figure is none))
   if @spade != :straight or spare_turns < 1 { return @fails_off_every_walk(none) }
-  every dug in 0..@tunnels.size { @fails_off_every_walk(dug) }
+  @fails_off_every_walk(none) and @digs_in_time().all(dug => @fails_off_every_walk(dug))
+}
+
+// Plays out the shortest walk to each chamber, and each dig there, to see which leave a turn.
+fn Warren.digs_in_time(self) -> List<Int> {
+  var walks: List<Warren> = [self], tried = 0, digs = List<Int>()
+  while tried < walks.size {
+    for to in 0..@chambers.size {
+      if walks[tried].after_move(:dig(to)) is some(dug) and dug.turn < dug.dusk {
+        digs.push(dug.find_tunnel(to))
+      }
+
+      walked = walks[tried].after_move(:walk(to)) else continue
+      if not walks.any(walk => walk.here == to) { walks.push(walked) }
+    }
+
+    tried += 1
+  }
+
+  digs
+}
+
+fn Warren.after_move(self, move: Action) -> Warren? {
+  var warren = copy self
+  _ = warren.act(move) catch _ { return none }
+  warren
 }
 
 fn Warren.fails_off_every_walk(self, dug: Int?) -> Bool {
@@ -243,8 +268,35 @@ test "a day is lost as soon as a chamber out of reach is bound to fail" (
     ]
 
     _ = warren.act(moves[Int(pick) % moves.size]) catch _ { continue }
-    if warren.lost_cause() is not some(:too_many_rabbits | :too_little_time) {
-      expect (warren.lost_cause() is not none) == warren.fails_out_of_reach()
+    warren.check_warning()
+  }
+}
+
+fn Warren.check_warning(self) {
+  if @lost_cause() is not some(:too_many_rabbits | :too_little_time) {
+    expect (@lost_cause() is not none) == @fails_out_of_reach()
+  }
+}
+
+// Each chamber has one rabbit, so a figure of 1 is true and any other is bound to fail.
+test "wherever the rubble lies, the spade counts just while there's time to walk there and dig" (
+  is_rubble: [Bool; 5],
+  figures: [Few?; 5],
+) {
+  tunnels = List.filled_by(ring.size, at => {
+    Tunnel { ..ring[at], passage: if is_rubble[at] { :collapsed } else { :plain } }
+  })
+
+  for here in 0..figures.size {
+    var warren = Warren.new(Setup { ..with_spade(corridor([1, 1, 1, 1, 1], 8)), tunnels })
+    for at, figure in figures {
+      warren.chambers[at].written = if at == here { 1 } else { figure }
+    }
+
+    warren.here = here
+    while not warren.is_dusk() {
+      warren.check_warning()
+      _ = warren.act(:wait)
     }
   }
 }
