@@ -64,7 +64,8 @@ None.
   as when one is behind two heaps, or two need a dig each. The reason given is the blank if no one
   dig opens a way to all the blanks, and otherwise the figure.
 - The spade stops counting when there's no turn to spare for it: on the last turn, or when every turn
-  left is needed for a blank. As elsewhere, the warning doesn't count how far I'd have to walk.
+  left is needed for a blank. A dig counts only if I could walk to its rubble by open tunnels, dig, and
+  still have a turn left. That walk isn't added to the turns for the blanks, and no other is counted.
 - A line of several moves is carried out whole or not at all. One that would run past dusk is refused.
 - A free command other than `think` goes on a line of its own, and so does `undo`. If a line has a
   comma or a semicolon, and any part of it begins with one, even after `think`, nothing is done and

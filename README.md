@@ -57,8 +57,9 @@ About the end of the day:
 - When the game finds that a day can't be won, the reason that it finds is true, and no lines of
   moves can win that day.
 - It finds that the day is lost whenever rubble cuts you off from a chamber that's bound to fail the
-  audit. The exception is when you have the spade and a turn to spare, and one dig would open a way
-  to every such chamber, even if you haven't time to walk there.
+  audit. The exception is when you have the spade and more turns than blanks, one dig would open a
+  way to every such chamber, and you could walk to its rubble by open tunnels, dig, and still have a
+  turn left. The walk beyond the rubble isn't counted.
 
 The proofs don't rule out a crash. They cover what the game does once it has read your words. How it
 reads them, and the text that it prints, are mostly only tested.

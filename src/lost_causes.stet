@@ -75,6 +75,35 @@ proof fn stays_sealed(before: Warren, action: Action, after: Warren) {
   } by {
     still_misses(before, action, after, dug)
   }
+
+  prove every dug: Size? {
+    if after.can_dig_in_time(dug) { before.can_dig_in_time(dug) }
+  } by {
+    if dug is some(at) and before.tunnels.get(at) is some(tunnel) {
+      gains_no_ground(before, action, after, tunnel.from, after.dusk - after.turn - 2)
+      gains_no_ground(before, action, after, tunnel.to, after.dusk - after.turn - 2)
+    }
+  }
+}
+
+// Without a dig, a move shortens no walk by more than the turn that it takes.
+proof fn gains_no_ground(before: Warren, action: Action, after: Warren, to: Int, turns: Int) {
+  require before.allows(action), has_other_effects(before, action, after), action is not :dig(_)
+  require after.chambers.size == before.chambers.size, turns >= 0
+  claim if after.can_walk_to(to, turns) { before.can_walk_to(to, turns + 1) }
+
+  if turns > 0 {
+    gains_no_ground(before, action, after, to, turns - 1)
+    prove every from in 0..after.chambers.size {
+      if after.can_walk_to(from, turns - 1) and has_way(after.tunnels, from, to) {
+        before.can_walk_to(from, turns) and has_way(before.tunnels, from, to)
+      }
+    } by {
+      gains_no_ground(before, action, after, from, turns - 1)
+    }
+  } else {
+    prove before.can_walk_to(before.here, 0)
+  }
 }
 
 // A dig was either allowed for, or takes a turn that couldn't be spared.
@@ -84,6 +113,8 @@ proof fn digs_in_vain(before: Warren, to: Size, after: Warren) {
 
   if before.can_afford_dig() {
     dug = before.tunnels.find_where(tunnel => connects(tunnel, before.here, to))
+    prove before.can_walk_to(before.here, before.dusk - before.turn - 2)
+    prove before.can_dig_in_time(dug)
     still_misses(before, :dig(to), after, dug)
   } else {
     prove blank_count(after.chambers) == blank_count(before.chambers)

@@ -60,10 +60,29 @@ spec fn Warren.can_afford_dig(self) -> Bool {
   @spade is :straight and turns_after >= 1 and turns_after >= blank_count(@chambers)
 }
 
+// There would also be a turn left after walking to either end of this tunnel and digging it.
+spec fn Warren.can_dig_in_time(self, dug: Size?) -> Bool {
+  turns = @dusk - @turn - 2
+  @can_afford_dig()
+    and dug is some(at)
+    and @tunnels.get(at) is some(tunnel)
+    and (@can_walk_to(tunnel.from, turns) or @can_walk_to(tunnel.to, turns))
+}
+
+// A walk by open tunnels gets there in at most this many turns.
+spec fn Warren.can_walk_to(self, to: Int, turns: Int) -> Bool {
+  claim if to == @here { result }
+
+  if turns <= 0 { return to == @here }
+  @can_walk_to(to, turns - 1) or any from in 0..@chambers.size {
+    @can_walk_to(from, turns - 1) and has_way(@tunnels, from, to)
+  }
+}
+
 // A blank can't be reached, whatever is done with the spade.
 spec fn Warren.is_sealed_off(self) -> Bool {
   every dug: Size? {
-    if dug is none or @can_afford_dig() { @misses_blank(dug) }
+    if dug is none or @can_dig_in_time(dug) { @misses_blank(dug) }
   }
 }
 
@@ -96,7 +115,7 @@ spec fn Warren.can_reach_all(self, chambers: [Size], dug: Size?) -> Bool {
 // Whatever is done with the spade, a chamber that can't be reached won't hold its figure at dusk.
 spec fn Warren.is_beyond_mending(self) -> Bool {
   every dug: Size? {
-    if dug is none or @can_afford_dig() { @misses_error(dug) }
+    if dug is none or @can_dig_in_time(dug) { @misses_error(dug) }
   }
 }
 

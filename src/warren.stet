@@ -433,7 +433,7 @@ pub fn Warren.lost_cause(self) -> LostCause? {
 
   digs = @possible_digs()
   prove every dug: Size? {
-    if @can_afford_dig() and not digs.has(dug) {
+    if @can_dig_in_time(dug) and not digs.has(dug) {
       (@misses_blank(dug) or not @misses_blank(none))
         and (@misses_error(dug) or not @misses_error(none))
     }
@@ -449,7 +449,7 @@ fn Warren.possible_digs(self) -> List<Size?> {
   claim every dug: Size? {
     result.has(dug) == match dug {
       none => true
-      some(at) => @can_afford_dig() and @tunnels.get(at)?.passage is some(:collapsed)
+      some(at) => @can_dig_in_time(dug) and @tunnels.get(at)?.passage is some(:collapsed)
     }
   }
 
@@ -457,11 +457,34 @@ fn Warren.possible_digs(self) -> List<Size?> {
 
   // A dig only helps if there's a turn after it, and one for each blank.
   if @spade != :straight or @turns_left() <= max(@blanks(), 1) { return digs }
+
+  // The walk to the rubble has to leave one turn for the dig, and one after it.
+  is_near = @within_walk(@turns_left() - 2)
   for at, tunnel in @tunnels {
-    if tunnel.passage == :collapsed { digs.push(at) }
+    if tunnel.passage == :collapsed and (is_near[tunnel.from] or is_near[tunnel.to]) {
+      digs.push(at)
+    }
   }
 
   digs
+}
+
+// Says of each chamber whether open tunnels lead to it in this many turns or fewer.
+fn Warren.within_walk(self, turns: Size) -> List<Bool> {
+  claim result.size == @chambers.size
+  claim every at, is_near in result { is_near == @can_walk_to(at, turns) }
+
+  var near = List.filled_by(@chambers.size, at => at == @here)
+  for walked in 0..turns {
+    invariant near.size == @chambers.size
+    invariant every at, is_near in near { is_near == @can_walk_to(at, walked) }
+
+    near = List.filled_by(near.size, to => {
+      near[to] or any from in 0..near.size { near[from] and @is_open(from, to) }
+    })
+  }
+
+  near
 }
 
 // Rubble is a cause only if it would be one whichever one of these digs were chosen.
