@@ -191,6 +191,22 @@ test "no free command shares a line, under any name, in any place, by day or at 
   }
 }
 
+fn alone(word: Str) -> Text { "{word} goes on a line of its own. (No time has passed.)" }
+
+test "look, help and ask refuse a line with then or and, and ignore any other words" {
+  var game = Session.new(1, :topsoil)
+  expect game.say("look then go B") == alone("LOOK")
+  expect game.say("ask then go B") == alone("ASK")
+  expect game.say("Talk AND go B") == alone("TALK")
+  expect game.say("help and take 2") == alone("HELP")
+  expect game.say("look, then go B") == own_line("LOOK")
+  expect game == Session.new(1, :topsoil)
+  expect game.say("ask about the sand").starts_with("\"Expecting? No.")
+  for words in ["around", "thence", "at Andy", "for hide-and-seek"] {
+    expect game.say("look {words}") == game.say("look")
+  }
+}
+
 test "of several mistakes in the words, the first is reported" {
   var game = Session.new(3, :roots)
   (line, reply) = each(
