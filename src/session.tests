@@ -207,6 +207,28 @@ test "look, help and ask refuse a line with then or and, and ignore any other wo
   }
 }
 
+const move_lines: List<Text> = [
+  "go B", "B", "south", "take 2", "drop all", "lure 1 to B", "wake", "hush", "collapse B", "dig B",
+  "gong", "wait", "audit",
+]
+
+const joints: List<Text> = [
+  " then ", " and ", " AND THEN ", " around then ", " now\tand\t", " first...then ", " (and: ",
+]
+
+test "any two commands that are joined by then or and are refused whole" {
+  var game = Session.new(1, :topsoil)
+  _ = game.say(each("take 1", "audit"))
+  before = copy game
+  phrases = free_words + move_lines + ["think wait", "retry 0"]
+  for first in phrases {
+    for line in joints.flat_map(joint => phrases.map(second => "{first}{joint}{second}")) {
+      expect "{line}: {game.say(line)}".ends_with("(No time has passed.)")
+      expect game == before
+    }
+  }
+}
+
 test "of several mistakes in the words, the first is reported" {
   var game = Session.new(3, :roots)
   (line, reply) = each(
