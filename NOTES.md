@@ -69,7 +69,9 @@ None.
 - A line of several moves is carried out whole or not at all. One that would run past dusk is refused.
 - A free command other than `think` goes on a line of its own, and so does `undo`. If a line has a
   comma or a semicolon, and any part of it begins with one, even after `think`, nothing is done and
-  the reply names the word. So a question with a comma in it doesn't count as asked.
+  the reply names the word.
+- A line that begins with `look`, `help` or `ask`, under any name, is refused if it has the word "then"
+  or "and". Any punctuation but a hyphen ends a word. A refused question doesn't count as asked.
 - Of several mistakes in a line, the first is reported. Its words are all read before any move is tried.
 - A warren comes with three more carrots than its solution eats, and at least two turns that the
   solution spends waiting.

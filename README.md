@@ -14,6 +14,10 @@ as it would be, and `hint` suggests a move. This line wins the first level of `-
 
     lure 1 to B, wait 2, take 1, drop 1, wait 3, go B, go A, go C, go D, audit
 
+`look`, `help` and `ask` go on lines of their own, and refuse one that has a comma, a semicolon or the
+word "then" or "and". Any other words after them are ignored, so `look around` works, but `look go B`
+only looks.
+
 From level 4, `dig B` reopens a tunnel that you collapsed, without its sweethearts. The spade is good
 for one dig on each form.
 

@@ -15,7 +15,10 @@ pub type Command =
   | next
   | quit
   | play(Text)
-  | crowded(word: Text)  // a list that begins with a command that has to stand alone
+  | crowded(word: Text, in_list: Bool)  // begins with a command that has to stand alone
+
+// Punctuation ends a word, as a space does, but "hide-and-seek" is all one.
+const word_breaks = ascii_set_where(c => not (c.is_letter() or c.is_digit() or c == '-'))
 
 pub fn parse(line: Str) -> Command {
   spec typed = line.trim().lower_ascii()
@@ -37,19 +40,25 @@ pub fn parse(line: Str) -> Command {
   }
 
   // A line of several parts never goes to a command that would read only the first.
-  claim if typed.has(',') or typed.has(';') { result is :think(_) | :play(_) | :crowded(_) }
+  claim if typed.has(',') or typed.has(';') { result is :think(_) | :play(_) | :crowded(_, true) }
 
   text = line.trim().lower_ascii()
   (verb, rest) = text.cut(' ')
   if verb == "think" { return :think(rest else "") }
   command = standing_alone(verb) else return :play(text)
-  if is_list(text) { return :crowded(verb) }
+  if is_list(text) { return :crowded(verb, in_list: true) }
   if command is :retry(_) and rest is some(number) {
     // A number that's too large to hold is still a turn that the player hasn't got past.
     return :retry(number.trim().parse_size_clamped() else return :unclear_retry)
   }
 
-  if rest is none or command is :look | :help | :ask { command } else { :play(text) }
+  words = rest else return command
+  if command is not (:look | :help | :ask) { return :play(text) }
+  if has_conjunction(words) { :crowded(verb, in_list: false) } else { command }
+}
+
+fn has_conjunction(text: Str) -> Bool {
+  text.split_in(word_breaks).any(word => word is "then" | "and")
 }
 
 pub fn is_list(text: Str) -> Bool { text.has(',') or text.has(';') }

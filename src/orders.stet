@@ -36,7 +36,7 @@ pub type Mistake =
   | unknown_place(Text)
   | usage(example: Text)
   | no_count
-  | needs_own_line(word: Text)
+  | needs_own_line(word: Text, in_list: Bool)
   | solid_earth(Direction)
   | turn_not_passed
 
@@ -50,7 +50,10 @@ pub fn parse(text: Str, sites: [Site]) -> List<Order> {
   for phrase in text.replace(";", ",").split(',') {
     words = phrase.words().map(word => Text(word)).filter(word => word != "the")
     verb = words.first() else continue
-    if is_list and commands.standing_alone(verb) is not none { fail Mistake.needs_own_line(verb) }
+    if is_list and commands.standing_alone(verb) is not none {
+      fail Mistake.needs_own_line(verb, is_list)
+    }
+
     orders.push(parse_order(verb, words[1..], sites))
   }
 

@@ -148,7 +148,7 @@ fn Session.obey(edit self, command: Command) -> List<Text> {
       "The pen cannot be corrected. You may THINK first, or RETRY afterward. DIARY lists your turns, and RETRY 3 repeats the first three on a fresh form."
     )
     :play(text) => @play(text)
-    :crowded(word) => fail Mistake.needs_own_line(word)
+    :crowded(word, in_list) => fail Mistake.needs_own_line(word, in_list)
     :retry(0) => {
       @warren = @puzzle.start
       @entries.clear()

@@ -104,7 +104,8 @@ pub fn mistake(mistake: Mistake) -> Text {
     :unknown_place(word) => "No chamber is called \"{echo(word)}\". Use a letter from the map."
     :usage(example) => "Put it like this: {example}"
     :no_count => "How many? Give a number, or say \"all\"."
-    :needs_own_line(word) => "{word.upper_ascii()} goes on a line of its own, with no commas."
+    :needs_own_line(word, false) => "{word.upper_ascii()} goes on a line of its own."
+    :needs_own_line(word, true) => "{word.upper_ascii()} goes on a line of its own, with no commas."
     :solid_earth(direction) => "To the {direction.name} there's only earth."
     :turn_not_passed => "You haven't got past that turn. Try DIARY."
   }
