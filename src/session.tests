@@ -236,16 +236,44 @@ test "of several mistakes in the words, the first is reported" {
     ("help, take rabbits", "HELP goes"),
     ("lure kits to Z", "How many?"),
     ("juggle, look", "The form has no box for \"juggle\""),
-    ("wait, think wait, look", "The form has no box for \"think\""),
+    ("wait, think wait, look", "Put it like this: think"),
+    ("think, look", "Put it like this: think"),
+    ("think think look", "Put it like this: think"),
+    ("think look think", "LOOK goes"),
+    ("dance, think go B", "The form has no box for \"dance\""),
     ("go E, look", "LOOK goes"),
   )
 
   expect game.say(line).starts_with(reply)
 }
 
-test "with no comma, a free command in the wrong place is an unknown word" {
+test "a free command with spare words, or after think, is told to go on a line of its own" {
   var game = Session.new(1, :topsoil)
-  expect game.say(each("think hint", "hint please")).starts_with("The form has no box for \"hint\"")
+  _ = game.say(each("look", first_win))
+  before = copy game
+  expect game.say("next level") == alone("NEXT")
+  expect game.say("hint please") == alone("HINT")
+  expect game.say("exit game") == alone("EXIT")
+  expect game.say("undo 2") == alone("UNDO")
+  expect game.say("think retry 3") == alone("RETRY")
+  expect game.say("hint please, go B") == own_line("HINT")
+  for word in free_words { expect game.say("think {word}") == alone(word.upper_ascii()) }
+  expect game == before
+}
+
+test "a misplaced think gets what a bare one does" {
+  var game = Session.new(1, :topsoil)
+  line = each("think", "go B, think go A", "think, go B", "think think go B", "wait; think")
+  expect game.say(line) == "Put it like this: think take 2, go B (No time has passed.)"
+  expect game == Session.new(1, :topsoil)
+}
+
+test "a tab after a free command is as good as a space" {
+  var game = Session.new(1, :topsoil)
+  _ = game.say("wait 3")
+  var spaced = copy game
+  line = each("think go B", "retry 2", "look around", "look then go B", "hint please")
+  expect game.say(line.replace(" ", "\t")) == spaced.say(line)
 }
 
 // What the rules page says that it takes to pass.
