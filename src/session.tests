@@ -276,6 +276,25 @@ test "a tab after a free command is as good as a space" {
   expect game.say(line.replace(" ", "\t")) == spaced.say(line)
 }
 
+// These come from the page itself, so that a command that's added to it is tried too.
+fn words_in_help() -> List<Text> {
+  rows = manual.commands.lines().filter(line => line.starts_with("  "))
+  rows.map(row => Text(row.trim().cut(' ').0.trim_suffix(","))) + ["hush", "audit"]
+}
+
+test "no command is called unknown, whatever comes before it or after it" {
+  dealt = small_game_with_spade()
+  words = Set.of(words_in_help() + free_words).keys()
+  for start in ["", "the ", "think ", "wait, ", "think wait; "] {
+    for gap in [" ", "\t", "\r", ",", " ; ", " please ", " 2 "] {
+      for line in words.flat_map(first => words.map(second => "{start}{first}{gap}{second}")) {
+        var game = copy dealt
+        expect not "{line}: {game.say(line)}".contains("no box")
+      }
+    }
+  }
+}
+
 // What the rules page says that it takes to pass.
 fn Session.terms(edit self) -> Text {
   (_, some(terms)) = @say("rules").cut_text("To pass") else panic("the rules don't say how to pass")
