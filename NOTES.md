@@ -28,6 +28,7 @@ None.
 16. **While I follow the printed solution or my last win, a hint sees a win.** My last win is the last
     day that was approved on this level, and no `retry` forgets it. A hint never sends me back further
     than the latest turn at which I was following either.
+17. **A command that HELP lists is never called unknown.**
 
 ## Other rules
 - Every move takes one turn. The bell rings after the turn's move, so a chamber that's entered on
@@ -69,7 +70,11 @@ None.
 - A line of several moves is carried out whole or not at all. One that would run past dusk is refused.
 - A free command other than `think` goes on a line of its own, and so does `undo`. If a line has a
   comma or a semicolon, and any part of it begins with one, even after `think`, nothing is done and
-  the reply names the word.
+  the reply names the word. With no comma or semicolon, one that has words that it doesn't take, or
+  comes after `think`, gets that reply without "with no commas". `retry soon` is shown `retry 3`.
+- `think` has to begin its line, with moves straight after it. In the place of a move, it gets the
+  example that a bare `think` does.
+- A tab is read as a space.
 - A line that begins with `look`, `help` or `ask`, under any name, is refused if it has the word "then"
   or "and". Any punctuation but a hyphen ends a word. A refused question doesn't count as asked.
 - Of several mistakes in a line, the first is reported. Its words are all read before any move is tried.

@@ -21,7 +21,7 @@ pub type Command =
 const word_breaks = ascii_set_where(c => not (c.is_letter() or c.is_digit() or c == '-'))
 
 pub fn parse(line: Str) -> Command {
-  spec typed = line.trim().lower_ascii()
+  spec typed = line.trim().lower_ascii().replace("\t", " ")
 
   // Nothing but these words starts a fresh form, and only a number chooses a turn after dawn.
   claim if typed is "retry" | "restart" { result == :retry(0) }
@@ -34,15 +34,15 @@ pub fn parse(line: Str) -> Command {
   claim (result is :next) == (typed == "next")
 
   // These are never taken for moves.
-  claim if typed.cut(' ').0 is "look" | "think" | "ask" | "help"
-      or typed is "hint" | "rules" | "solution" | "diary" {
+  spec first = typed.cut(' ').0
+  claim if first is "look" | "think" | "ask" | "help" | "hint" | "rules" | "solution" | "diary" {
     result is not :play(_)
   }
 
   // A line of several parts never goes to a command that would read only the first.
   claim if typed.has(',') or typed.has(';') { result is :think(_) | :play(_) | :crowded(_, true) }
 
-  text = line.trim().lower_ascii()
+  text = line.trim().lower_ascii().replace("\t", " ")
   (verb, rest) = text.cut(' ')
   if verb == "think" { return :think(rest else "") }
   command = standing_alone(verb) else return :play(text)
@@ -53,8 +53,8 @@ pub fn parse(line: Str) -> Command {
   }
 
   words = rest else return command
-  if command is not (:look | :help | :ask) { return :play(text) }
-  if has_conjunction(words) { :crowded(verb, in_list: false) } else { command }
+  can_ignore = command is :look | :help | :ask and not has_conjunction(words)
+  if can_ignore { command } else { :crowded(verb, in_list: false) }
 }
 
 fn has_conjunction(text: Str) -> Bool {

@@ -40,6 +40,7 @@ pub type Mistake =
   | solid_earth(Direction)
   | turn_not_passed
 
+pub const think_example = "think take 2, go B"
 const orders_per_line = 4
 
 // Reads orders that are separated by commas or semicolons. The text has to be in lower case.
@@ -50,10 +51,8 @@ pub fn parse(text: Str, sites: [Site]) -> List<Order> {
   for phrase in text.replace(";", ",").split(',') {
     words = phrase.words().map(word => Text(word)).filter(word => word != "the")
     verb = words.first() else continue
-    if is_list and commands.standing_alone(verb) is not none {
-      fail Mistake.needs_own_line(verb, is_list)
-    }
-
+    if verb == "think" { fail Mistake.usage(think_example) }
+    if commands.standing_alone(verb) is not none { fail Mistake.needs_own_line(verb, is_list) }
     orders.push(parse_order(verb, words[1..], sites))
   }
 

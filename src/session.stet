@@ -204,7 +204,7 @@ fn Session.go_back(edit self, turn: Size) -> List<Text> {
 }
 
 fn Session.think(self, text: Str) -> List<Text> {
-  if text.is_blank() { fail Mistake.usage("think take 2, go B") }
+  if text.is_blank() { fail Mistake.usage(orders.think_example) }
   line = orders.parse(text, @puzzle.sites)
   if @warren.is_dusk() { return @way_onward() }
 

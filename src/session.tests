@@ -289,7 +289,8 @@ test "no command is called unknown, whatever comes before it or after it" {
     for gap in [" ", "\t", "\r", ",", " ; ", " please ", " 2 "] {
       for line in words.flat_map(first => words.map(second => "{start}{first}{gap}{second}")) {
         var game = copy dealt
-        expect not "{line}: {game.say(line)}".contains("no box")
+        (_, some(unknown)) = game.say(line).cut_text("no box for \"") else continue
+        expect not words.has(unknown.cut('"').0)
       }
     }
   }
