@@ -74,7 +74,8 @@ test "quitting after a win names the next level, until the level is retried" {
   expect game.say("quit") == "You cap the pen. To go on from here: --seed 1 --level 2"
   _ = retrying.say("retry")
   _ = retrying.say("audit")
-  expect retrying.say("quit") == "You cap the pen. To come back here: --seed 1 --level 1"
+  expect retrying.respond("quit")
+    == ["You cap the pen. To come back here: --seed 1 --level 1", "Then type:", "  wait 12"]
 }
 
 // In a corridor of two, "b, audit" wins, and "b" leaves the figures true before dusk.
@@ -697,6 +698,9 @@ test "quit lists the turns so far, with each run of waits as one order" {
     (["wait 5, go B", "retry 2", "go B"], ["  wait 2, go B"]),
     (["wait", "wait 10"], ["  wait 11"]),
     (["wait"], ["  wait"]),
+    (["go B, audit"], ["  go B, wait 11"]),
+    (["wait 3", "audit"], ["  wait 12"]),
+    (["wait 3", "wait 9"], ["  wait 12"]),
   )
 
   for line in lines { _ = game.say(line) }
@@ -704,11 +708,28 @@ test "quit lists the turns so far, with each run of waits as one order" {
     == ["You cap the pen. To come back here: --seed 1 --level 1", "Then type:"] + listed
 }
 
-test "quit lists nothing at dawn or at dusk" {
+test "quit lists nothing at dawn" {
   var game = Session.new(1, :topsoil)
   _ = game.say("wait 3")
-  _ = game.say(each("retry 0", "audit", "wait 9"))
+  _ = game.say("retry 0")
   expect game.respond("quit") == ["You cap the pen. To come back here: --seed 1 --level 1"]
+}
+
+test "quit lists the turns of an approved level 6" {
+  set_time_limit(120s)
+  var game = Session.new(2, :bedrock)
+  lines: List<Text> = [
+    "  go B, wake, gong, go A",
+    "  go F, wake, go A, wake",
+    "  go B, collapse G, wait 5, go A",
+    "  go E, go C, go B, lure 4 to D",
+    "  lure 2 to D, wait 3, go D, go H",
+    "  go G, go I",
+  ]
+
+  expect game.say("{lines.join(",")}, audit").contains("APPROVED")
+  expect game.respond("quit")
+    == ["You cap the pen. To come back here: --seed 2 --level 6", "Then type:"] + lines
 }
 
 test "undo and help point to the diary and to going back" {
