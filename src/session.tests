@@ -83,12 +83,14 @@ test "quit names the level that the player has yet to win, or else the deepest" 
   level = each(Level.all)
   dealt = Puzzle { sites: square[..2], start: Warren.new(corridor([1, 1])), solution: [:walk(1)] }
   var game = Session { seed: -5, level, warren: dealt.start, plan: [], puzzle: dealt }
+  dawn = copy game
   var is_approved = false
   for _ in 0..3 {
     line = each("b", "b, audit", "audit", "think b, audit", "retry", "retry, b", "look")
     is_approved = game.say(line).contains("APPROVED") or (is_approved and line != "retry")
   }
 
+  game.check_way_back(dawn)
   expect game.respond("quit")[0].ends_with(
     if is_approved and level != :bedrock {
       "To go on from here: --seed -5 --level {level.number() + 1}"
@@ -962,8 +964,19 @@ test "retry and the lines from quit give the warren that the player had then" (s
 
       expect game.warren == past[past.size - 1]
       expect game.respond("diary").size == past.size
-      if not game.warren.is_dusk() { expect game.resumed_from(dealt).warren == game.warren }
+      game.check_way_back(dealt)
     }
+  }
+}
+
+// Whenever quit offers to bring the player back here, doing as it says has to.
+fn Session.check_way_back(self, dealt: Session) {
+  var quitter = copy self
+  resumed = @resumed_from(dealt)
+  if quitter.say("quit").contains("To come back here") {
+    expect resumed.warren == @warren and resumed.entries == @entries
+  } else {
+    expect @has_won() and resumed == dealt
   }
 }
 
