@@ -92,6 +92,7 @@ None.
 - Hints keep to the last win that they saw, even after going back to a turn after dawn. If the rest of
   it no longer wins, they try the printed solution, then my last win, and only then search. So they
   may retrace my own moves.
-- Nothing is saved. `quit` prints the seed and the level. After at least one turn, and before dusk,
-  it adds the lines that bring the day back. Once a level from 1 to 5 is approved, and until any
-  `retry` or `next`, it names the next level. The end of the input also ends the game.
+- Nothing is saved. `quit` prints the seed and the level. After at least one turn, even at dusk, it
+  adds the lines that bring the day back. But once a level from 1 to 5 is approved, and until any
+  `retry` or `next`, it just names the next level. The end of the input also ends the game, and prints
+  no way back.

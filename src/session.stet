@@ -162,7 +162,7 @@ fn Session.obey(edit self, command: Command) -> List<Text> {
     :next => @descend()
     :quit => {
       @is_over = true
-      paragraph("You cap the pen. {@bookmark()}") + @way_back()
+      @farewell()
     }
   }
 }
@@ -278,17 +278,21 @@ fn Session.way_onward(self) -> List<Text> {
   )
 }
 
-fn Session.bookmark(self) -> Text {
+fn Session.farewell(self) -> List<Text> {
   if @has_won() and @level.deeper() is some(deeper) {
-    "To go on from here: --seed {@seed} --level {deeper.number()}"
+    @bookmark("To go on from here", deeper)
   } else {
-    "To come back here: --seed {@seed} --level {@level.number()}"
+    @bookmark("To come back here", @level) + @way_back()
   }
 }
 
-// The lines that bring back a day that's under way.
+fn Session.bookmark(self, purpose: Str, level: Level) -> List<Text> {
+  paragraph("You cap the pen. {purpose}: --seed {@seed} --level {level.number()}")
+}
+
+// The lines that bring back the turns on this form.
 fn Session.way_back(self) -> List<Text> {
-  if @entries.is_empty() or @warren.is_dusk() { return [] }
+  if @entries.is_empty() { return [] }
   ["Then type:"] + orders.lay_out(orders.spell_moves(diary.moves(@entries)))
 }
 
