@@ -53,7 +53,9 @@ About going back:
 - `retry 3` gives exactly the warren that you had after turn 3, and forgets just the later turns. So
   the figures written by then are as they were. It's refused unless you've got past that turn.
 - The turn that's chosen for you to go back to is dawn, or an earlier turn from which a hint can see
-  a win.
+  a win. It's never before a turn from which the rest of a plan that the hint was given still wins.
+- The moves of a day that you win are remembered until your next win or the next level, whatever you
+  retry.
 
 About the end of the day:
 - The audit passes just when every figure is written and true, and the hat is empty if it's checked.
@@ -84,7 +86,8 @@ reads them, and the text that it prints, are mostly only tested.
 - That the turn that a hint names is the latest, and that obeying the hints from there wins. Finding
   it takes up to about six seconds on the deepest level, where the search is cut short after a fixed
   amount of work. A hint that first fails to see a way takes a second or two more.
-- That a hint sees a win for as long as you follow the printed solution or your last win.
+- That a hint is given the printed solution and your last win as plans, and so sees a win for as long
+  as you follow either.
 - That the lines that `quit` prints bring back the same warren.
 - That `solution` never digs.
 - That a seed deals what it always has, for four seeds on every level.

@@ -16,6 +16,9 @@ pub fn passes_untouched(warren: Warren) -> Bool { solver.wins(warren, []) }
 
 pub fn winning_moves(warren: Warren, sites: [Site], plans: [List<Action>]) -> List<Action>? {
   claim if result is some(moves) { wins_as_hinted(warren, sites, moves) }
+  claim every plan in plans {
+    if still_wins(warren, sites, plan) { result is not none }
+  }
 
   look_ahead(warren, sites, plans, widths.size).moves
 }
@@ -52,6 +55,12 @@ fn look_ahead(warren: Warren, sites: [Site], plans: [List<Action>], searches: Si
 
 // Whether the rest of a plan wins from here. A plan has a move for each turn since dawn.
 fn still_wins(warren: Warren, sites: [Site], plan: [Action]) -> Bool {
+  claim if result and warren.lost_cause() returns cause { cause is none } by {
+    if warren.turn < plan.size and warren.lost_cause() is not none {
+      day.warning_is_true(warren, sites, orders.spell_plan(plan[warren.turn..]))
+    }
+  }
+
   warren.turn < plan.size and wins_as_hinted(warren, sites, plan[warren.turn..])
 }
 
@@ -77,8 +86,17 @@ pub fn turn_to_go_back_to(
     moves is not none or passes_untouched(entries[result].before)
   }
 
+  // Nor does it pass over a turn from which one of the plans would win.
+  claim every later in result + 1..entries.size {
+    every plan in plans { not still_wins(entries[later].before, sites, plan) }
+  }
+
   var effort = 0
   for turn in reverse 1..entries.size {
+    invariant every later in turn..entries.size {
+      every plan in plans { not still_wins(entries[later].before, sites, plan) }
+    }
+
     warren = entries[turn].before
     if warren.lost_cause() is not none { continue }
     if passes_untouched(warren) { return turn }

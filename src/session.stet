@@ -31,6 +31,11 @@ pub type Session {
   claim @puzzle.ends_perfectly()
   claim can_follow(@puzzle.start, @warren)
   claim @puzzle.start.turn == 0 and records(@entries, @puzzle.start, @warren)
+  // A day that's won is remembered, until the next win or the next level.
+  claim if @warren.is_approved() { @last_win == diary.moves(@entries) }
+  claim every method {
+    @last_win == old @last_win or @warren.is_approved() or @level != old @level
+  }
   // The only way to another warren is one level down, after an audit that was passed at dusk.
   claim every method {
     (@level == old @level and @puzzle == old @puzzle)
@@ -187,7 +192,9 @@ fn Session.play(edit self, text: Str) -> List<Text> {
   played = day.play(@warren, @puzzle.sites, line)
   @warren = played.warren
   @entries.extend(played.entries)
-  if @has_won() { @last_win = diary.moves(@entries) }
+
+  // This can't ask `has_won`, since the session's claims don't hold until the win is recorded.
+  if @warren.is_dusk() and @warren.passes_audit() { @last_win = diary.moves(@entries) }
   events = played.events.flat_map(paragraph) + [""]
   if @warren.is_dusk() { return events + @audit() + [""] + @way_onward() }
   events + @map() + advice(@warren)
