@@ -93,10 +93,6 @@ pub fn turn_to_go_back_to(
 
   var effort = 0
   for turn in reverse 1..entries.size {
-    invariant every later in turn..entries.size {
-      every plan in plans { not still_wins(entries[later].before, sites, plan) }
-    }
-
     warren = entries[turn].before
     if warren.lost_cause() is not none { continue }
     if passes_untouched(warren) { return turn }

@@ -81,6 +81,8 @@ proof fn stays_sealed(before: Warren, action: Action, after: Warren) {
   } by {
     if dug is some(at) and before.tunnels.get(at) is some(tunnel) {
       gains_no_ground(before, action, after, tunnel.from, after.dusk - after.turn - 2)
+
+      // Rubble can be dug from its other end too.
       gains_no_ground(before, action, after, tunnel.to, after.dusk - after.turn - 2)
     }
   }
@@ -101,8 +103,6 @@ proof fn gains_no_ground(before: Warren, action: Action, after: Warren, to: Int,
     } by {
       gains_no_ground(before, action, after, from, turns - 1)
     }
-  } else {
-    prove before.can_walk_to(before.here, 0)
   }
 }
 
@@ -113,12 +113,9 @@ proof fn digs_in_vain(before: Warren, to: Size, after: Warren) {
 
   if before.can_afford_dig() {
     dug = before.tunnels.find_where(tunnel => connects(tunnel, before.here, to))
-    prove before.can_walk_to(before.here, before.dusk - before.turn - 2)
     prove before.can_dig_in_time(dug)
     still_misses(before, :dig(to), after, dug)
   } else {
-    prove blank_count(after.chambers) == blank_count(before.chambers)
-
     // Either a blank needed that turn, or it was the last, and dusk finds what was forecast.
     if not after.is_out_of_time() {
       prove every at, chamber in after.chambers { is_true(chamber) == before.ends_true(at) }
