@@ -48,7 +48,7 @@ None.
   mistake, and the game asks how many.
 - A word that doesn't belong in a move makes it a mistake, as in `take the aunt`. Only "the" is
   skipped. "A" is one rabbit before "rabbit" or "kit", and otherwise the chamber. "A tunnel" doesn't
-  say which, and is a mistake. `e` is chamber E, and never east.
+  say which, and is a mistake. `e` and `h` are chambers E and H, and never east or help.
 - The gong, from level 5, draws one rabbit from each neighboring chamber, a grown one if it can.
 - A collapsed tunnel stays shut unless it's dug out, even if that makes the day impossible to win.
 - From level 4, each form comes with a spade. `dig B` reopens the collapsed tunnel to B, from either
@@ -56,7 +56,7 @@ None.
 - A dig's place is read as a collapse's is. Then it's refused for the first of these: no spade on this
   level, a bent spade, no tunnel, or an open tunnel. The map has no mark for the spade.
 - `solution` never digs, and a hint digs only when it retraces my own dig. Otherwise, on a day that
-  only a dig can save, it says that it can't see a way.
+  only a dig can save, it says that it can't see a way, and doesn't mention the spade.
 - A lost day is announced after a move, after going back, in `think` and for `hint`, with the first
   reason that applies: more blanks than turns, a blank behind rubble, a full form with too many
   rabbits, or a chamber behind rubble that will be over or under its figure at dusk, whatever it

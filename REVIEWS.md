@@ -1,5 +1,7 @@
 # Reviews
 
+The owner has since decided every question in the first two reviews. NOTES.md has today's rules.
+
 ## 2027-01-06, after the spade
 No bug found.
 
