@@ -1,4 +1,4 @@
-import ./samples { after, corridor, square, waits }
+import ./samples { after, small_puzzle, unspellable_win, waits }
 
 fn check_puzzle(seed: Int, level: Level) {
   Puzzle { sites, start, solution } = generate(seed, level)
@@ -33,19 +33,16 @@ test "the seed decides the warren" {
 }
 
 test "a win with a rabbit under the hat isn't perfect" {
-  start = Warren.new(Setup { residents: [Rabbits { grown: 2 }], tunnels: [], dusk: 6 })
+  setup = Setup { residents: [Rabbits { grown: 2 }], tunnels: [], dusk: 6 }
   moves: List<Action> = [:wait, :wait, :wait, :wait, :pick_up(Rabbits { kits: 1 })]
-  expect solver.wins(start, moves)
-  expect not Puzzle { sites: square[..1], start, solution: moves }.ends_perfectly()
+  expect solver.wins(Warren.new(setup), moves)
+  expect not small_puzzle(setup, moves).ends_perfectly()
 }
 
 test "a solution isn't perfect if its words mean other moves" {
-  setup = Setup { ..corridor([0, 0], 8), residents: [Rabbits { grown: 3, kits: 1 }, Rabbits {}] }
-  solution = waits(3)
-    + [:lure_to(1, Rabbits { grown: 1, kits: 1 }), :lure_from(1, Rabbits { grown: 1 }), :walk(1)]
-
+  (setup, solution) = unspellable_win()
   expect after(setup, solution + waits(2)).passes_audit()
-  expect not Puzzle { sites: square[..2], start: Warren.new(setup), solution }.ends_perfectly()
+  expect not small_puzzle(setup, solution).ends_perfectly()
 }
 
 expect names.all(choices => choices.all(name => name.size <= 10))

@@ -1,5 +1,5 @@
 // Small warrens for the tests of every module.
-import ./puzzle { Cell, Site }
+import ./puzzle { Cell, Puzzle, Site }
 import ./warren { Action, Rabbits, Setup, Tunnel, Warren }
 
 // Four chambers, lettered clockwise from the top left.
@@ -34,3 +34,17 @@ pub fn after(setup: Setup, actions: [Action]) -> Warren {
 }
 
 pub fn waits(turns: Size) -> List<Action> { List.filled(turns, Action.wait) }
+
+// A puzzle that's drawn on the square. Nothing checks that its solution wins.
+pub fn small_puzzle(setup: Setup, solution: [Action]) -> Puzzle {
+  Puzzle { sites: square[..setup.residents.size], start: Warren.new(setup), solution }
+}
+
+// The plan wins this warren, but no words ask for its trail of a kit and only one grown rabbit.
+pub fn unspellable_win() -> (Setup, List<Action>) {
+  setup = Setup { ..corridor([0, 0], 8), residents: [Rabbits { grown: 3, kits: 1 }, Rabbits {}] }
+  plan = waits(3)
+    + [:lure_to(1, Rabbits { grown: 1, kits: 1 }), :lure_from(1, Rabbits { grown: 1 }), :walk(1)]
+
+  (setup, plan)
+}

@@ -1,9 +1,15 @@
-import ./samples { corridor, square, waits, with_spade }
+import ./samples { corridor, small_puzzle, unspellable_win, with_spade }
 import ./solver
 import ./warren { LostCause, Rabbits, Setup }
 
 // This wins level 1 of seed 1.
 const first_win = "lure 1 to B, wait 2, take 1, drop 1, wait 3, go B, go A, go C, go D, audit"
+
+// A sitting in a handmade warren. The level only decides what the game says, and what comes next.
+fn small_game(level: Level, setup: Setup, solution: [Action]) -> Session {
+  dealt = small_puzzle(setup, solution)
+  Session { seed: 1, level, warren: dealt.start, plan: dealt.solution, puzzle: dealt }
+}
 
 fn Session.say(edit self, line: Str) -> Text { @respond(line).join(" ") }
 
@@ -58,8 +64,7 @@ test "a failed audit closes the stairs, and retry brings back the same warren" {
 }
 
 test "figures that agree before dusk don't open the stairs" {
-  dealt = Puzzle { sites: square[..2], start: Warren.new(corridor([1, 1])), solution: [:walk(1)] }
-  var game = Session { seed: 1, level: :topsoil, warren: dealt.start, plan: [], puzzle: dealt }
+  var game = small_game(:topsoil, corridor([1, 1]), [:walk(1)])
   _ = game.say("go b, wait 10")
   expect game.warren.passes_audit() and game.say("next").contains("The stairs are closed")
   _ = game.say("wait")
@@ -81,8 +86,7 @@ test "quitting after a win names the next level, until the level is retried" {
 // In a corridor of two, "b, audit" wins, and "b" leaves the figures true before dusk.
 test "quit names the level that the player has yet to win, or else the deepest" {
   level = each(Level.all)
-  dealt = Puzzle { sites: square[..2], start: Warren.new(corridor([1, 1])), solution: [:walk(1)] }
-  var game = Session { seed: -5, level, warren: dealt.start, plan: [], puzzle: dealt }
+  var game = Session { ..small_game(level, corridor([1, 1]), [:walk(1)]), seed: -5 }
   dawn = copy game
   var is_approved = false
   for _ in 0..3 {
@@ -147,7 +151,7 @@ test "a plural with no count asks how many, and costs nothing" {
     .contains("9 turns to dusk, bell in 1 | 4 carrots | hat: empty")
 }
 
-fn own_line(word: Str) -> Text {
+fn no_commas_reply(word: Str) -> Text {
   "{word} goes on a line of its own, with no commas. (No time has passed.)"
 }
 
@@ -164,7 +168,7 @@ test "a free command that shares its line is named, and nothing is done" {
   )
 
   before = copy game
-  expect game.say(line) == own_line(word)
+  expect game.say(line) == no_commas_reply(word)
   expect game == before
   expect game.say("ask how many you are").starts_with("\"Expecting? No.")
 }
@@ -187,22 +191,22 @@ test "no free command shares a line, under any name, in any place, by day or at 
   for word in free_words {
     for part in [word, word.upper_ascii(), "{word} the aunt"] {
       for line in shared_lines {
-        expect game.say(line.replace("@", part)) == own_line(word.upper_ascii())
+        expect game.say(line.replace("@", part)) == no_commas_reply(word.upper_ascii())
         expect game == before
       }
     }
   }
 }
 
-fn alone(word: Str) -> Text { "{word} goes on a line of its own. (No time has passed.)" }
+fn own_line_reply(word: Str) -> Text { "{word} goes on a line of its own. (No time has passed.)" }
 
 test "look, help and ask refuse a line with then or and, and ignore any other words" {
   var game = Session.new(1, :topsoil)
-  expect game.say("look then go B") == alone("LOOK")
-  expect game.say("ask then go B") == alone("ASK")
-  expect game.say("Talk AND go B") == alone("TALK")
-  expect game.say("help and take 2") == alone("HELP")
-  expect game.say("look, then go B") == own_line("LOOK")
+  expect game.say("look then go B") == own_line_reply("LOOK")
+  expect game.say("ask then go B") == own_line_reply("ASK")
+  expect game.say("Talk AND go B") == own_line_reply("TALK")
+  expect game.say("help and take 2") == own_line_reply("HELP")
+  expect game.say("look, then go B") == no_commas_reply("LOOK")
   expect game == Session.new(1, :topsoil)
   expect game.say("ask about the sand").starts_with("\"Expecting? No.")
   for words in ["around", "thence", "at Andy", "for hide-and-seek"] {
@@ -254,13 +258,16 @@ test "a free command with spare words, or after think, is told to go on a line o
   var game = Session.new(1, :topsoil)
   _ = game.say(each("look", first_win))
   before = copy game
-  expect game.say("next level") == alone("NEXT")
-  expect game.say("hint please") == alone("HINT")
-  expect game.say("exit game") == alone("EXIT")
-  expect game.say("undo 2") == alone("UNDO")
-  expect game.say("think retry 3") == alone("RETRY")
-  expect game.say("hint please, go B") == own_line("HINT")
-  for word in free_words { expect game.say("think {word}") == alone(word.upper_ascii()) }
+  expect game.say("next level") == own_line_reply("NEXT")
+  expect game.say("hint please") == own_line_reply("HINT")
+  expect game.say("exit game") == own_line_reply("EXIT")
+  expect game.say("undo 2") == own_line_reply("UNDO")
+  expect game.say("think retry 3") == own_line_reply("RETRY")
+  expect game.say("hint please, go B") == no_commas_reply("HINT")
+  for word in free_words {
+    expect game.say("think {word}") == own_line_reply(word.upper_ascii())
+  }
+
   expect game == before
 }
 
@@ -322,9 +329,8 @@ table Flaw | line: Str                         | term: Str {
 
 test "the rules name a term just when that level's Auditor rejects a day for it" {
   (level, flaw) = (each(Level.all), each(Flaw.all))
-  start = Warren.new(Setup { ..corridor([1, 1]), checks_hat: level.checks_hat() })
-  dealt = Puzzle { sites: square[..2], start, solution: [:walk(1)] }
-  var game = Session { seed: 1, level, warren: start, plan: [], puzzle: dealt }
+  setup = Setup { ..corridor([1, 1]), checks_hat: level.checks_hat() }
+  var game = small_game(level, setup, [:walk(1)])
   expect game.terms().contains(flaw.term) == game.say(flaw.line).contains("REJECTED")
   expect game.warren.is_dusk()
 }
@@ -359,14 +365,10 @@ test "following the hints wins seed 582 on level 5" {
 
 // The kept plan would win here, but only with a trail that nobody can ask for.
 test "hints drop a plan whose words have come to mean other moves" {
-  setup = Setup { ..corridor([0, 0], 8), residents: [Rabbits { grown: 3, kits: 1 }, Rabbits {}] }
-  start = Warren.new(Setup { ..setup, checks_hat: true })
-  solution = solver.solve(start, 4) else panic("no win was found")
-  plan = waits(3)
-    + [:lure_to(1, Rabbits { grown: 1, kits: 1 }), :lure_from(1, Rabbits { grown: 1 }), :walk(1)]
-
-  dealt = Puzzle { sites: square[..2], start, solution }
-  var game = Session { seed: 1, level: :topsoil, puzzle: dealt, warren: start, plan }
+  (setup, plan) = unspellable_win()
+  strict = Setup { ..setup, checks_hat: true }
+  solution = solver.solve(Warren.new(strict), 4) else panic("no win was found")
+  var game = Session { ..small_game(:topsoil, strict, solution), plan }
   game.follow_hints()
   expect game.has_won()
 }
@@ -386,20 +388,21 @@ fn back_to(turn: Int) -> Text {
 
 const cant_see = "An old rabbit studies your form for a long time. \"There may be a way, dear, but I can't see it.\""
 
-const behind_rubble = "A chamber behind the rubble won't match its figure at dusk."
+const sealed_blank = "A chamber that you haven't counted is sealed behind rubble."
+const sealed_figure = "A chamber behind the rubble won't match its figure at dusk."
 
 test "a sealed chamber that agrees now, and will be over at dusk, loses the day" {
   var game = Session.new(1, :topsoil)
-  warning = "{behind_rubble} You may RETRY, ask for a HINT, or face the AUDIT."
+  warning = "{sealed_figure} You may RETRY, ask for a HINT, or face the AUDIT."
   expect game.say("go B, go A, collapse B").ends_with(warning)
-  expect game.say("hint") == "{behind_rubble} {back_to(2)}"
+  expect game.say("hint") == "{sealed_figure} {back_to(2)}"
 }
 
 test "thinking warns of a sealed chamber that will be short, or was never counted" {
   var game = Session.new(1, :topsoil)
   (line, reason) = each(
-    ("think go B, lure 1 to A, go A, collapse B", behind_rubble),
-    ("think collapse B", "A chamber that you haven't counted is sealed behind rubble."),
+    ("think go B, lure 1 to A, go A, collapse B", sealed_figure),
+    ("think collapse B", sealed_blank),
   )
 
   expect game.say(line).ends_with("{reason} You open your eyes. None of it has happened.")
@@ -514,7 +517,7 @@ test "retry refuses a turn that isn't past, and anything but digits" {
   }
 
   for line in ["retry 1, wait", "retry 0;", "retry soon, wait", "wait, retry 1"] {
-    expect game.say(line) == own_line("RETRY")
+    expect game.say(line) == no_commas_reply("RETRY")
   }
 
   expect game == before
@@ -549,12 +552,7 @@ test "a hint names the last turn that could be won" {
       ["lure 1 to B, wait 2, take 1, drop 1, wait 3, go B, audit"],
       "The day is over. {back_to(9)}",
     ),
-    (
-      1,
-      :topsoil,
-      ["collapse B, wait 2", "retry 1"],
-      "A chamber that you haven't counted is sealed behind rubble. {back_to(0)}",
-    ),
+    (1, :topsoil, ["collapse B, wait 2", "retry 1"], "{sealed_blank} {back_to(0)}"),
     (43, :clay, ["{clay_start}, c, lure 1 to d"], "{cant_see} {back_to(16)}"),
     (43, :clay, ["{clay_start}, c, drop 1, e, f, lure 1 to e"], "The day is over. {back_to(19)}"),
   )
@@ -638,10 +636,8 @@ test "a hint sees the player's own win, even after a plain retry" {
 // The search never digs or lures five, so it can't finish this solution or any of `unseen_wins`.
 fn game_of_five() -> Session {
   five = Rabbits { grown: 5 }
-  start = Warren.new(Setup { ..with_spade(corridor([5, 0], 4)), carrots: 10, checks_hat: true })
-  solution: List<Action> = [:wait, :lure_to(1, five), :lure_from(1, five), :walk(1)]
-  dealt = Puzzle { sites: square[..2], start, solution }
-  Session { seed: 1, level: :chalk, warren: start, plan: dealt.solution, puzzle: dealt }
+  setup = Setup { ..with_spade(corridor([5, 0], 4)), carrots: 10, checks_hat: true }
+  small_game(:chalk, setup, [:wait, :lure_to(1, five), :lure_from(1, five), :walk(1)])
 }
 
 const unseen_wins: List<Text> = [
@@ -831,12 +827,8 @@ test "the warning comes as soon as the rubble is too far off to dig" {
   set_time_limit(120s)
   var game = Session.new(1, :chalk)
   (moves, reason, turn) = each(
-    ("b, collapse a, c, e, d, g, wait 14", behind_rubble, 1),
-    (
-      "b, c, e, collapse f, d, g, collapse f, d, b, a, wait 9",
-      "A chamber that you haven't counted is sealed behind rubble.",
-      2,
-    ),
+    ("b, collapse a, c, e, d, g, wait 14", sealed_figure, 1),
+    ("b, c, e, collapse f, d, g, collapse f, d, b, a, wait 9", sealed_blank, 2),
   )
 
   expect not game.say(moves).contains("RETRY")
@@ -886,9 +878,7 @@ const detours: List<Text> = [
 ]
 
 fn small_game_with_spade() -> Session {
-  start = Warren.new(with_spade(corridor([1, 1, 1], 20)))
-  dealt = Puzzle { sites: square[..3], start, solution: [:walk(1), :walk(2)] }
-  Session { seed: 1, level: :chalk, warren: start, plan: dealt.solution, puzzle: dealt }
+  small_game(:chalk, with_spade(corridor([1, 1, 1], 20)), [:walk(1), :walk(2)])
 }
 
 // The deeper levels are too slow to deal for each run, so a small warren stands in for them.
