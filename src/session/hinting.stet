@@ -1,0 +1,25 @@
+// Answers `hint` with a move, or else with a turn to go back to.
+part of session
+
+fn Session.hint(edit self) -> List<Text> {
+  if @has_won() { return @way_onward() }
+  if @warren.is_dusk() { return @send_back("The day is over.") }
+  if @warren.lost_cause() is some(cause) { return @send_back(story.lost_cause(cause)) }
+  if passes_untouched(@warren) { return advice(@warren) }
+
+  moves = hints.winning_moves(@warren, @puzzle.sites, @known_wins()) else return @send_back(
+    "An old rabbit studies your form for a long time. \"There may be a way, dear, but I can't see it.\""
+  )
+
+  @plan = diary.moves(@entries) + moves
+  step = orders.spell_plan(moves)[0]
+  paragraph("An old rabbit murmurs, to nobody: \"If it were me, which it isn't, I'd {step}.\"")
+}
+
+// The kept plan comes first, so that hints don't change course while they're being obeyed.
+fn Session.known_wins(self) -> List<List<Action>> { [@plan, @puzzle.solution, @last_win] }
+
+fn Session.send_back(self, reason: Str) -> List<Text> {
+  turn = hints.turn_to_go_back_to(@entries, @puzzle.sites, @known_wins())
+  paragraph("{reason} RETRY {turn} takes you back to a day that can still be won.")
+}
