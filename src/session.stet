@@ -1,5 +1,5 @@
 // One sitting at the game: takes a line that the player typed, and returns the lines to print.
-part session/hinting, session/leaving
+part session/hinting, session/leaving, session/going_back
 
 import unicode/wrapping
 import ./commands { Command }
@@ -200,16 +200,6 @@ fn Session.play(edit self, text: Str) -> List<Text> {
   events = played.events.flat_map(paragraph) + [""]
   if @warren.is_dusk() { return events + @audit() + [""] + @way_onward() }
   events + @map() + advice(@warren)
-}
-
-fn Session.go_back(edit self, turn: Size) -> List<Text> {
-  if turn >= @entries.size { fail Mistake.turn_not_passed }
-  @warren = @entries[turn].before
-  @entries.truncate(turn)
-  paragraph("You come back on a day exactly like this one, and repeat it as far as turn {turn}.")
-    + [""]
-    + @map()
-    + advice(@warren)
 }
 
 fn Session.think(self, text: Str) -> List<Text> {
