@@ -1,5 +1,5 @@
 // One sitting at the game: takes a line that the player typed, and returns the lines to print.
-part session/hinting, session/leaving, session/going_back
+part session/hinting, session/leaving, session/going_back, session/moves
 
 import unicode/wrapping
 import ./commands { Command }
@@ -186,61 +186,6 @@ fn Session.arrival(self) -> List<Text> {
 }
 
 fn Session.has_won(self) -> Bool { @warren.is_dusk() and @warren.passes_audit() }
-
-fn Session.play(edit self, text: Str) -> List<Text> {
-  line = orders.parse(text, @puzzle.sites)
-  if @warren.is_dusk() { return @way_onward() }
-
-  played = day.play(@warren, @puzzle.sites, line)
-  @warren = played.warren
-  @entries.extend(played.entries)
-
-  // This can't ask `has_won`, since the session's claims don't hold until the win is recorded.
-  if @warren.is_dusk() and @warren.passes_audit() { @last_win = diary.moves(@entries) }
-  events = played.events.flat_map(paragraph) + [""]
-  if @warren.is_dusk() { return events + @audit() + [""] + @way_onward() }
-  events + @map() + advice(@warren)
-}
-
-fn Session.think(self, text: Str) -> List<Text> {
-  if text.is_blank() { fail Mistake.usage(orders.think_example) }
-  line = orders.parse(text, @puzzle.sites)
-  if @warren.is_dusk() { return @way_onward() }
-
-  imagined = day.play(@warren, @puzzle.sites, line).warren
-  prospect = if passes_untouched(imagined) {
-    "That would pass the audit. "
-  } else if imagined.lost_cause() is some(cause) {
-    "{story.lost_cause(cause)} "
-  } else {
-    ""
-  }
-
-  ["You shut your eyes and picture it.", ""]
-    + map.draw(@puzzle.sites, imagined)
-    + [""]
-    + paragraph("{prospect}You open your eyes. None of it has happened.")
-}
-
-fn advice(warren: Warren) -> List<Text> {
-  if warren.lost_cause() is some(cause) {
-    return paragraph("{story.lost_cause(cause)} You may RETRY, ask for a HINT, or face the AUDIT.")
-  }
-
-  if passes_untouched(warren) {
-    paragraph("Touch nothing, and you'll pass. Type AUDIT.")
-  } else {
-    []
-  }
-}
-
-fn Session.audit(self) -> List<Text> {
-  paragraph("Dusk. The Auditor descends, wiping each foot twice.")
-    + [""]
-    + story.audit_table(@puzzle.sites, @warren)
-    + [""]
-    + paragraph(story.verdict(@warren))
-}
 
 fn paragraph(text: Str) -> List<Text> {
   wrapping.at_spaces(text, page_width, word => F64(word.char_count()))
