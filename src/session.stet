@@ -1,5 +1,5 @@
 // One sitting at the game: takes a line that the player typed, and returns the lines to print.
-part session/hinting, session/leaving, session/going_back, session/moves
+part session/hinting, session/leaving, session/going_back, session/moves, session/pages
 
 import unicode/wrapping
 import ./commands { Command }
@@ -14,8 +14,6 @@ import ./puzzle { Puzzle }
 import ./residents
 import ./story
 import ./warren { Action, Refusal, Warren, can_follow }
-
-const page_width = 79.0
 
 pub type Session {
   seed: Int,
@@ -54,8 +52,6 @@ pub fn Session.new(seed: Int, level: Level) -> Session {
   dealt = puzzle.generate(seed, level)
   Session { seed, level, warren: dealt.start, plan: dealt.solution, puzzle: dealt }
 }
-
-pub fn Session.opening(self) -> List<Text> { page(manual.opening) + [""] + @arrival() }
 
 pub fn Session.respond(edit self, line: Str) -> List<Text> {
   spec command = commands.parse(line)
@@ -174,21 +170,4 @@ fn Session.obey(edit self, command: Command) -> List<Text> {
   }
 }
 
-fn Session.map(self) -> List<Text> { map.draw(@puzzle.sites, @warren) }
-
-fn Session.arrival(self) -> List<Text> {
-  ["Level {@level.number()} of {Level.all.size}: {@level.title} (seed {@seed})", ""]
-    + paragraph(manual.briefing(@level))
-    + [""]
-    + paragraph(story.first_visit(@puzzle.sites, @warren, @warren.here))
-    + [""]
-    + @map()
-}
-
 fn Session.has_won(self) -> Bool { @warren.is_dusk() and @warren.passes_audit() }
-
-fn paragraph(text: Str) -> List<Text> {
-  wrapping.at_spaces(text, page_width, word => F64(word.char_count()))
-}
-
-fn page(text: Str) -> List<Text> { text.lines().map(line => Text(line)) }

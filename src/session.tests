@@ -1,8 +1,42 @@
+// The helpers that all the session's tests share, and then the tests of lines that it refuses. Each
+// other subject has its tests beside its code, in session/.
 import ./samples { corridor, small_puzzle, with_spade }
 import ./warren { LostCause, Rabbits, Setup }
 
+// Shared helpers
+
+fn Session.say(edit self, line: Str) -> Text { @respond(line).join(" ") }
+
 // This wins level 1 of seed 1.
 const first_win = "lure 1 to B, wait 2, take 1, drop 1, wait 3, go B, go A, go C, go D, audit"
+
+// Eight turns on that level, among a thought and some lines that are refused.
+const wordy_day: List<Text> = [
+  "get all, wait, put all rabbits, south",
+  "think go A",
+  "go D",
+  "take all",
+  "wait, go D",
+  "drop all kits, wait 2",
+  "diary, go A",
+]
+
+const sealed_blank = "A chamber that you haven't counted is sealed behind rubble."
+const sealed_figure = "A chamber behind the rubble won't match its figure at dusk."
+
+fn back_to(turn: Int) -> Text {
+  "RETRY {turn} takes you back to a day that can still be won."
+}
+
+fn no_commas_reply(word: Str) -> Text {
+  "{word} goes on a line of its own, with no commas. (No time has passed.)"
+}
+
+// These are the first 15 turns of a win for level 3 of seed 43.
+const clay_start = "take 3, b, c, lure 1 to d, d, wake, wait 3, c, b, a, drop 2, b, collapse a"
+
+// A has sweethearts' tunnels to B, on the west, and to C. The long way round is by E.
+fn chalk_game() -> Session { Session.new(3, :chalk) }
 
 // A sitting in a handmade warren. The level only decides what the game says, and what comes next.
 fn small_game(level: Level, setup: Setup, solution: [Action]) -> Session {
@@ -10,7 +44,56 @@ fn small_game(level: Level, setup: Setup, solution: [Action]) -> Session {
   Session { seed: 1, level, warren: dealt.start, plan: dealt.solution, puzzle: dealt }
 }
 
-fn Session.say(edit self, line: Str) -> Text { @respond(line).join(" ") }
+fn small_game_with_spade() -> Session {
+  small_game(:chalk, with_spade(corridor([1, 1, 1], 20)), [:walk(1), :walk(2)])
+}
+
+// The deeper levels are too slow to deal for each run, so a small warren stands in for them.
+const dealt_games: List<Session> = [
+  Session.new(1, :topsoil),
+  Session.new(2, :roots),
+  Session.new(3, :clay),
+  small_game_with_spade(),
+]
+
+// The @ stands for a neighboring chamber.
+const detours: List<Text> = [
+  "wait", "wait 3", "take", "drop all", "wake", "hush", "gong", "go @", "lure 1 to @",
+  "lure all from @", "collapse @", "take all", "take kit", "drop 2", "lure all kits to @",
+  "dig A", "dig B", "dig C",
+]
+
+fn Session.detour(self, pick: u8, way: u8) -> Text {
+  ways = @warren.neighbors(@warren.here)
+  toward = if ways.is_empty() { 0 } else { ways[Int(way) % ways.size] }
+  detours[Int(pick) % detours.size].replace("@", "{map.letter(toward)}")
+}
+
+// One step of a generated day: a detour, or a retry of some turn.
+type Step = stray(u8, u8) | go_back(u8)
+
+// Quits, and types the lines that are printed into a new sitting.
+fn Session.resumed_from(self, dealt: Session) -> Session {
+  var quitter = copy self, resumed = copy dealt
+  for line in quitter.respond("quit") {
+    if line.starts_with("  ") { _ = resumed.say(line) }
+  }
+
+  resumed
+}
+
+// Whenever quit offers to bring the player back here, doing as it says has to.
+fn Session.check_way_back(self, dealt: Session) {
+  var quitter = copy self
+  resumed = @resumed_from(dealt)
+  if quitter.say("quit").contains("To come back here") {
+    expect resumed.warren == @warren and resumed.entries == @entries
+  } else {
+    expect @has_won() and resumed == dealt
+  }
+}
+
+// Mistakes
 
 test "a line with a mistake in it does nothing at all" {
   var game = Session.new(1, :topsoil)
@@ -52,91 +135,6 @@ test "a plural with no count asks how many, and costs nothing" {
     .contains("9 turns to dusk, bell in 1 | 4 carrots | hat: empty")
 }
 
-fn no_commas_reply(word: Str) -> Text {
-  "{word} goes on a line of its own, with no commas. (No time has passed.)"
-}
-
-test "a free command that shares its line is named, and nothing is done" {
-  var game = Session.new(3, :roots)
-  (line, word) = each(
-    ("look around, go B", "LOOK"),
-    ("ask the aunt, wake", "ASK"),
-    ("l around; go B", "L"),
-    ("take 1, look", "LOOK"),
-    ("think wait, hint", "HINT"),
-    ("wait, retry", "RETRY"),
-    ("talk to me, please", "TALK"),
-  )
-
-  before = copy game
-  expect game.say(line) == no_commas_reply(word)
-  expect game == before
-  expect game.say("ask how many you are").starts_with("\"Expecting? No.")
-}
-
-const free_words: List<Text> = [
-  "look", "l", "map", "inventory", "help", "?", "rules", "ask", "talk", "hint", "solution", "undo",
-  "erase", "retry", "restart", "next", "quit", "exit", "diary",
-]
-
-// The @ stands for the command, with or without more words after it.
-const shared_lines: List<Text> = [
-  "@, wait", "@;wait", "wait,@", "wait; @, wait", "@,", " ; @", "@, quit", "think @, wait",
-  "think wait; @", "think @,",
-]
-
-test "no free command shares a line, under any name, in any place, by day or at dusk" {
-  var game = Session.new(1, :topsoil)
-  _ = game.say(each("take 1", "audit"))
-  before = copy game
-  for word in free_words {
-    for part in [word, word.upper_ascii(), "{word} the aunt"] {
-      for line in shared_lines {
-        expect game.say(line.replace("@", part)) == no_commas_reply(word.upper_ascii())
-        expect game == before
-      }
-    }
-  }
-}
-
-fn own_line_reply(word: Str) -> Text { "{word} goes on a line of its own. (No time has passed.)" }
-
-test "look, help and ask refuse a line with then or and, and ignore any other words" {
-  var game = Session.new(1, :topsoil)
-  expect game.say("look then go B") == own_line_reply("LOOK")
-  expect game.say("ask then go B") == own_line_reply("ASK")
-  expect game.say("Talk AND go B") == own_line_reply("TALK")
-  expect game.say("help and take 2") == own_line_reply("HELP")
-  expect game.say("look, then go B") == no_commas_reply("LOOK")
-  expect game == Session.new(1, :topsoil)
-  expect game.say("ask about the sand").starts_with("\"Expecting? No.")
-  for words in ["around", "thence", "at Andy", "for hide-and-seek"] {
-    expect game.say("look {words}") == game.say("look")
-  }
-}
-
-const move_lines: List<Text> = [
-  "go B", "B", "south", "take 2", "drop all", "lure 1 to B", "wake", "hush", "collapse B", "dig B",
-  "gong", "wait", "audit",
-]
-
-const joints: List<Text> = [
-  " then ", " and ", " AND THEN ", " around then ", " now\tand\t", " first...then ", " (and: ",
-]
-
-test "any two commands that are joined by then or and are refused whole" {
-  var game = Session.new(1, :topsoil)
-  _ = game.say(each("take 1", "audit"))
-  before = copy game
-  phrases = free_words + move_lines + ["think wait", "retry 0"]
-  for first in phrases {
-    for line in joints.flat_map(joint => phrases.map(second => "{first}{joint}{second}")) {
-      expect "{line}: {game.say(line)}".ends_with("(No time has passed.)")
-      expect game == before
-    }
-  }
-}
-
 test "of several mistakes in the words, the first is reported" {
   var game = Session.new(3, :roots)
   (line, reply) = each(
@@ -153,184 +151,6 @@ test "of several mistakes in the words, the first is reported" {
   )
 
   expect game.say(line).starts_with(reply)
-}
-
-test "a free command with spare words, or after think, is told to go on a line of its own" {
-  var game = Session.new(1, :topsoil)
-  _ = game.say(each("look", first_win))
-  before = copy game
-  expect game.say("next level") == own_line_reply("NEXT")
-  expect game.say("hint please") == own_line_reply("HINT")
-  expect game.say("exit game") == own_line_reply("EXIT")
-  expect game.say("undo 2") == own_line_reply("UNDO")
-  expect game.say("think retry 3") == own_line_reply("RETRY")
-  expect game.say("hint please, go B") == no_commas_reply("HINT")
-  for word in free_words {
-    expect game.say("think {word}") == own_line_reply(word.upper_ascii())
-  }
-
-  expect game == before
-}
-
-test "a misplaced think gets what a bare one does" {
-  var game = Session.new(1, :topsoil)
-  line = each("think", "go B, think go A", "think, go B", "think think go B", "wait; think")
-  expect game.say(line) == "Put it like this: think take 2, go B (No time has passed.)"
-  expect game == Session.new(1, :topsoil)
-}
-
-test "a tab after a free command is as good as a space" {
-  var game = Session.new(1, :topsoil)
-  _ = game.say("wait 3")
-  var spaced = copy game
-  line = each("think go B", "retry 2", "look around", "look then go B", "hint please")
-  expect game.say(line.replace(" ", "\t")) == spaced.say(line)
-}
-
-// These come from the page itself, so that a command that's added to it is tried too.
-fn words_in_help() -> List<Text> {
-  rows = manual.commands.lines().filter(line => line.starts_with("  "))
-  rows.map(row => Text(row.trim().cut(' ').0.trim_suffix(","))) + ["hush", "audit"]
-}
-
-test "no command is called unknown, whatever comes before it or after it" {
-  dealt = small_game_with_spade()
-  words = Set.of(words_in_help() + free_words).keys()
-  for start in ["", "the ", "think ", "wait, ", "think wait; "] {
-    for gap in [" ", "\t", "\r", ",", " ; ", " please ", " 2 "] {
-      for line in words.flat_map(first => words.map(second => "{start}{first}{gap}{second}")) {
-        var game = copy dealt
-        (_, some(unknown)) = game.say(line).cut_text("no box for \"") else continue
-        expect not words.has(unknown.cut('"').0)
-      }
-    }
-  }
-}
-
-// What the rules page says that it takes to pass.
-fn Session.terms(edit self) -> Text {
-  (_, some(terms)) = @say("rules").cut_text("To pass") else panic("the rules don't say how to pass")
-  terms
-}
-
-test "the rules warn of the hat that fails seed 1 on level 4" {
-  var game = Session.new(1, :chalk)
-  _ = game.say("take 2, b, c, wake, e, wait, d, wake, wait 5, drop 1, b, a, drop 1, b, d")
-  expect game.say("take 1, g, f, audit").contains("REJECTED")
-  expect game.warren.chambers.all(chamber => chamber.written == chamber.rabbits.count())
-  expect game.terms().contains("your hat")
-}
-
-// Each line plays a day with just one flaw in it.
-table Flaw | line: Str                         | term: Str {
-  blank    | "audit"                           | "enter every chamber"
-  untrue   | "b, lure 1 to a, audit"           | "hold its figure"
-  hat      | "lure 1 from b, take 1, b, audit" | "your hat"
-}
-
-test "the rules name a term just when that level's Auditor rejects a day for it" {
-  (level, flaw) = (each(Level.all), each(Flaw.all))
-  setup = Setup { ..corridor([1, 1]), checks_hat: level.checks_hat() }
-  var game = small_game(level, setup, [:walk(1)])
-  expect game.terms().contains(flaw.term) == game.say(flaw.line).contains("REJECTED")
-  expect game.warren.is_dusk()
-}
-
-test "every page fits in 80 columns" {
-  var game = Session.new(1, :clay)
-  pages = game.opening() + game.respond("help") + game.respond("rules") + game.respond("audit")
-  expect pages.all(line => line.size <= 80)
-}
-
-fn back_to(turn: Int) -> Text {
-  "RETRY {turn} takes you back to a day that can still be won."
-}
-
-const sealed_blank = "A chamber that you haven't counted is sealed behind rubble."
-const sealed_figure = "A chamber behind the rubble won't match its figure at dusk."
-
-const wordy_day: List<Text> = [
-  "get all, wait, put all rabbits, south",
-  "think go A",
-  "go D",
-  "take all",
-  "wait, go D",
-  "drop all kits, wait 2",
-  "diary, go A",
-]
-
-// These are the first 15 turns of a win for level 3 of seed 43.
-const clay_start = "take 3, b, c, lure 1 to d, d, wake, wait 3, c, b, a, drop 2, b, collapse a"
-
-test "undo and help point to the diary and to going back" {
-  var game = Session.new(1, :topsoil)
-  _ = game.say("wait")
-  before = copy game
-  reply = game.say(each("undo", "erase", "help")).lower_ascii()
-  expect reply.contains("diary") and reply.contains("retry 3") and game == before
-}
-
-// A has sweethearts' tunnels to B, on the west, and to C. The long way round is by E.
-fn chalk_game() -> Session { Session.new(3, :chalk) }
-
-test "asking twice gets two answers" {
-  var game = Session.new(1, :topsoil)
-  first = game.say("ask")
-  expect game.say("ask the rabbits how many") != first
-}
-
-test "an adventurer's habits get an answer" {
-  var game = Session.new(1, :topsoil)
-  expect game.say("undo").contains("cannot be corrected")
-  expect game.say("help lure") == game.say("help")
-  expect game.say("Look around") == game.say("")
-}
-
-const detours: List<Text> = [
-  "wait", "wait 3", "take", "drop all", "wake", "hush", "gong", "go @", "lure 1 to @",
-  "lure all from @", "collapse @", "take all", "take kit", "drop 2", "lure all kits to @",
-  "dig A", "dig B", "dig C",
-]
-
-fn small_game_with_spade() -> Session {
-  small_game(:chalk, with_spade(corridor([1, 1, 1], 20)), [:walk(1), :walk(2)])
-}
-
-// The deeper levels are too slow to deal for each run, so a small warren stands in for them.
-const dealt_games: List<Session> = [
-  Session.new(1, :topsoil),
-  Session.new(2, :roots),
-  Session.new(3, :clay),
-  small_game_with_spade(),
-]
-
-fn Session.detour(self, pick: u8, way: u8) -> Text {
-  ways = @warren.neighbors(@warren.here)
-  toward = if ways.is_empty() { 0 } else { ways[Int(way) % ways.size] }
-  detours[Int(pick) % detours.size].replace("@", "{map.letter(toward)}")
-}
-
-type Step = stray(u8, u8) | go_back(u8)
-
-// Whenever quit offers to bring the player back here, doing as it says has to.
-fn Session.check_way_back(self, dealt: Session) {
-  var quitter = copy self
-  resumed = @resumed_from(dealt)
-  if quitter.say("quit").contains("To come back here") {
-    expect resumed.warren == @warren and resumed.entries == @entries
-  } else {
-    expect @has_won() and resumed == dealt
-  }
-}
-
-// Quits, and types the lines that are printed into a new sitting.
-fn Session.resumed_from(self, dealt: Session) -> Session {
-  var quitter = copy self, resumed = copy dealt
-  for line in quitter.respond("quit") {
-    if line.starts_with("  ") { _ = resumed.say(line) }
-  }
-
-  resumed
 }
 
 table Word | text: Str {
@@ -374,5 +194,137 @@ test "no jumble of words rewrites a figure or loses a rabbit" (
   }
 }
 
-const dug_to_belfry = "You dig out the tunnel to the Belfry (B). The spade bends, as specified."
-const spade_bent = "The spade is bent. A new one takes six weeks. (No time has passed.)"
+// Misplaced commands
+
+fn own_line_reply(word: Str) -> Text { "{word} goes on a line of its own. (No time has passed.)" }
+
+const free_words: List<Text> = [
+  "look", "l", "map", "inventory", "help", "?", "rules", "ask", "talk", "hint", "solution", "undo",
+  "erase", "retry", "restart", "next", "quit", "exit", "diary",
+]
+
+test "a free command that shares its line is named, and nothing is done" {
+  var game = Session.new(3, :roots)
+  (line, word) = each(
+    ("look around, go B", "LOOK"),
+    ("ask the aunt, wake", "ASK"),
+    ("l around; go B", "L"),
+    ("take 1, look", "LOOK"),
+    ("think wait, hint", "HINT"),
+    ("wait, retry", "RETRY"),
+    ("talk to me, please", "TALK"),
+  )
+
+  before = copy game
+  expect game.say(line) == no_commas_reply(word)
+  expect game == before
+  expect game.say("ask how many you are").starts_with("\"Expecting? No.")
+}
+
+test "a free command with spare words, or after think, is told to go on a line of its own" {
+  var game = Session.new(1, :topsoil)
+  _ = game.say(each("look", first_win))
+  before = copy game
+  expect game.say("next level") == own_line_reply("NEXT")
+  expect game.say("hint please") == own_line_reply("HINT")
+  expect game.say("exit game") == own_line_reply("EXIT")
+  expect game.say("undo 2") == own_line_reply("UNDO")
+  expect game.say("think retry 3") == own_line_reply("RETRY")
+  expect game.say("hint please, go B") == no_commas_reply("HINT")
+  for word in free_words {
+    expect game.say("think {word}") == own_line_reply(word.upper_ascii())
+  }
+
+  expect game == before
+}
+
+test "a misplaced think gets what a bare one does" {
+  var game = Session.new(1, :topsoil)
+  line = each("think", "go B, think go A", "think, go B", "think think go B", "wait; think")
+  expect game.say(line) == "Put it like this: think take 2, go B (No time has passed.)"
+  expect game == Session.new(1, :topsoil)
+}
+
+test "a tab after a free command is as good as a space" {
+  var game = Session.new(1, :topsoil)
+  _ = game.say("wait 3")
+  var spaced = copy game
+  line = each("think go B", "retry 2", "look around", "look then go B", "hint please")
+  expect game.say(line.replace(" ", "\t")) == spaced.say(line)
+}
+
+// The @ stands for the command, with or without more words after it.
+const shared_lines: List<Text> = [
+  "@, wait", "@;wait", "wait,@", "wait; @, wait", "@,", " ; @", "@, quit", "think @, wait",
+  "think wait; @", "think @,",
+]
+
+test "no free command shares a line, under any name, in any place, by day or at dusk" {
+  var game = Session.new(1, :topsoil)
+  _ = game.say(each("take 1", "audit"))
+  before = copy game
+  for word in free_words {
+    for part in [word, word.upper_ascii(), "{word} the aunt"] {
+      for line in shared_lines {
+        expect game.say(line.replace("@", part)) == no_commas_reply(word.upper_ascii())
+        expect game == before
+      }
+    }
+  }
+}
+
+test "look, help and ask refuse a line with then or and, and ignore any other words" {
+  var game = Session.new(1, :topsoil)
+  expect game.say("look then go B") == own_line_reply("LOOK")
+  expect game.say("ask then go B") == own_line_reply("ASK")
+  expect game.say("Talk AND go B") == own_line_reply("TALK")
+  expect game.say("help and take 2") == own_line_reply("HELP")
+  expect game.say("look, then go B") == no_commas_reply("LOOK")
+  expect game == Session.new(1, :topsoil)
+  expect game.say("ask about the sand").starts_with("\"Expecting? No.")
+  for words in ["around", "thence", "at Andy", "for hide-and-seek"] {
+    expect game.say("look {words}") == game.say("look")
+  }
+}
+
+const move_lines: List<Text> = [
+  "go B", "B", "south", "take 2", "drop all", "lure 1 to B", "wake", "hush", "collapse B", "dig B",
+  "gong", "wait", "audit",
+]
+
+const joints: List<Text> = [
+  " then ", " and ", " AND THEN ", " around then ", " now\tand\t", " first...then ", " (and: ",
+]
+
+test "any two commands that are joined by then or and are refused whole" {
+  var game = Session.new(1, :topsoil)
+  _ = game.say(each("take 1", "audit"))
+  before = copy game
+  phrases = free_words + move_lines + ["think wait", "retry 0"]
+  for first in phrases {
+    for line in joints.flat_map(joint => phrases.map(second => "{first}{joint}{second}")) {
+      expect "{line}: {game.say(line)}".ends_with("(No time has passed.)")
+      expect game == before
+    }
+  }
+}
+
+// These come from the page itself, so that a command that's added to it is tried too.
+fn words_in_help() -> List<Text> {
+  rows = manual.commands.lines().filter(line => line.starts_with("  "))
+  rows.map(row => Text(row.trim().cut(' ').0.trim_suffix(","))) + ["hush", "audit"]
+}
+
+test "no command is called unknown, whatever comes before it or after it" {
+  dealt = small_game_with_spade()
+  words = Set.of(words_in_help() + free_words).keys()
+  for start in ["", "the ", "think ", "wait, ", "think wait; "] {
+    for gap in [" ", "\t", "\r", ",", " ; ", " please ", " 2 "] {
+      for line in words.flat_map(first => words.map(second => "{start}{first}{gap}{second}")) {
+        var game = copy dealt
+        (_, some(unknown)) = game.say(line).cut_text("no box for \"") else continue
+        expect not words.has(unknown.cut('"').0)
+      }
+    }
+  }
+}

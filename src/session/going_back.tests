@@ -122,18 +122,6 @@ test "going back gives the warning or advice that the move did" {
   expect reply.join(" ").contains(advice)
 }
 
-test "thinking keeps the spade, and going back restores it only from before the dig" {
-  var game = chalk_game()
-  expect game.say("think collapse C, dig C").contains("22 turns to dusk")
-  expect game.say("collapse B, dig B, go B").contains(dug_to_belfry)
-  _ = game.say("retry 2")
-  expect game.say("collapse C, dig C") == spade_bent
-  _ = game.say("retry 1")
-  expect game.say("dig west").starts_with(dug_to_belfry)
-  _ = game.say("retry")
-  expect game == chalk_game()
-}
-
 // `past` has the warren at each turn on this form. Only a wait takes several turns at once.
 test "retry and the lines from quit give the warren that the player had then" (steps: List<Step>) {
   for dealt in dealt_games {

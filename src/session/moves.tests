@@ -10,6 +10,9 @@ test "thinking shows the map that the moves would make, and changes nothing" {
 
 // Digging
 
+const dug_to_belfry = "You dig out the tunnel to the Belfry (B). The spade bends, as specified."
+const spade_bent = "The spade is bent. A new one takes six weeks. (No time has passed.)"
+
 test "level 4 issues the spade, and help lists it" {
   var game = chalk_game()
   expect game.opening()
@@ -56,6 +59,18 @@ test "a tunnel that's collapsed again stays shut" {
   var game = chalk_game()
   expect game.say("collapse B, dig the tunnel to B, collapse B").contains("It had done nothing.")
   expect game.say(each("dig B", "dig G")) == spade_bent
+}
+
+test "thinking keeps the spade, and going back restores it only from before the dig" {
+  var game = chalk_game()
+  expect game.say("think collapse C, dig C").contains("22 turns to dusk")
+  expect game.say("collapse B, dig B, go B").contains(dug_to_belfry)
+  _ = game.say("retry 2")
+  expect game.say("collapse C, dig C") == spade_bent
+  _ = game.say("retry 1")
+  expect game.say("dig west").starts_with(dug_to_belfry)
+  _ = game.say("retry")
+  expect game == chalk_game()
 }
 
 test "a day with a dig in it wins seed 2 on level 6" {
