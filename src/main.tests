@@ -27,7 +27,9 @@ test "the game ends with its input, and survives bytes that aren't text" with sc
 test "a bad seed or level is refused" with scenarios {
   with_tool(() => {
     for arguments in ["--level 0", "--level 7", "--seed carrot"] {
-      expect run_command(arguments).exit_code == 2
+      result = run_command(arguments)
+      expect result.exit_code == 2 and result.stdout == ""
+      expect result.stderr.contains(arguments.cut(' ').0)
     }
   })
 }

@@ -1,7 +1,7 @@
 // The helpers that all the session's tests share, and then the tests of lines that it refuses. Each
 // other subject has its tests beside its code, in session/.
 import ./samples { corridor, small_puzzle, with_spade }
-import ./warren { LostCause, Rabbits, Setup }
+import ./warren { Setup }
 
 // Shared helpers
 
@@ -27,6 +27,9 @@ const sealed_figure = "A chamber behind the rubble won't match its figure at dus
 fn back_to(turn: Int) -> Text {
   "RETRY {turn} takes you back to a day that can still be won."
 }
+
+// The two replies to a misplaced command. The second is for a line with a comma or a semicolon.
+fn own_line_reply(word: Str) -> Text { "{word} goes on a line of its own. (No time has passed.)" }
 
 fn no_commas_reply(word: Str) -> Text {
   "{word} goes on a line of its own, with no commas. (No time has passed.)"
@@ -99,6 +102,30 @@ test "a line with a mistake in it does nothing at all" {
   var game = Session.new(1, :topsoil)
   line = each("take 1, juggle", "take 1, wake", "wait, go a", "wait 13")
   expect game.say(line).contains("No time has passed")
+  expect game == Session.new(1, :topsoil)
+}
+
+test "each refusal gives its own reason" {
+  var game = Session.new(1, :topsoil)
+  (line, reason) = each(
+    ("take 4", "The hat is roomy, but it holds three."),
+    ("take 1 kit", "You have 3 grown rabbits to choose from."),
+    ("drop 1", "You have nobody to choose from."),
+    ("wake", "There's no aunt in this chamber."),
+    ("gong", "The Ministry doesn't issue gongs at this depth."),
+    ("wait 13", "There aren't that many turns before dusk."),
+    ("go D", "No tunnel leads from where you stand to the Den (D)."),
+    ("go Z", "No chamber is called \"z\". Use a letter from the map."),
+    ("go north", "To the north there's only earth."),
+    ("lure 2 from B, lure 3 to C", "That takes a carrot for each rabbit, and you haven't enough."),
+    ("lure 2 B", "Put it like this: lure 2 to B"),
+    ("go B then go A", "Put it like this: go B"),
+    ("think ,", "Put it like this: go B, take 2"),
+    ("h", "The form has no box for \"h\". Try HELP."),
+    ("help?", "The form has no box for \"help?\". Try HELP."),
+  )
+
+  expect game.say(line) == "{reason} (No time has passed.)"
   expect game == Session.new(1, :topsoil)
 }
 
@@ -196,8 +223,6 @@ test "no jumble of words rewrites a figure or loses a rabbit" (
 
 // Misplaced commands
 
-fn own_line_reply(word: Str) -> Text { "{word} goes on a line of its own. (No time has passed.)" }
-
 const free_words: List<Text> = [
   "look", "l", "map", "inventory", "help", "?", "rules", "ask", "talk", "hint", "solution", "undo",
   "erase", "retry", "restart", "next", "quit", "exit", "diary",
@@ -240,7 +265,14 @@ test "a free command with spare words, or after think, is told to go on a line o
 
 test "a misplaced think gets what a bare one does" {
   var game = Session.new(1, :topsoil)
-  line = each("think", "go B, think go A", "think, go B", "think think go B", "wait; think")
+  line = each(
+    "think",
+    "think \u{a0}",
+    "go B, think go A",
+    "think, go B",
+    "think think go B",
+    "wait; think",
+  )
   expect game.say(line) == "Put it like this: think take 2, go B (No time has passed.)"
   expect game == Session.new(1, :topsoil)
 }

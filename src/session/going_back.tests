@@ -71,6 +71,15 @@ test "retry with a number can stop partway through a wait, and forgets the later
     == ["Your diary:", "   1  wait", "   2  wait", "   3  go B (wrote 2)"]
 }
 
+test "a plain retry starts the day as the game did" {
+  var game = Session.new(1, :topsoil)
+  _ = game.say("wait 10")
+  reply = game.respond("retry")
+  expect reply[0] == "You come back on a day exactly like this one, with a fresh form."
+  expect reply[2] == "Level 1 of 6: The Topsoil (seed 1)"
+  expect reply[1..] == Session.new(1, :topsoil).opening().last_items(reply.size - 1)
+}
+
 test "retry 0 is just retry" {
   var game = Session.new(1, :topsoil)
   _ = game.say(each("look", "wait 3", first_win))

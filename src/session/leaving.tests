@@ -108,7 +108,7 @@ test "quit lists nothing at dawn" {
   expect game.respond("quit") == ["You cap the pen. To come back here: --seed 1 --level 1"]
 }
 
-test "quit lists the turns of an approved level 6" {
+test "an approved level 6 is left by quit with its turns, or by next with the ending" {
   set_time_limit(120s)
   var game = Session.new(2, :bedrock)
   lines: List<Text> = [
@@ -120,7 +120,11 @@ test "quit lists the turns of an approved level 6" {
     "  go G, go I",
   ]
 
-  expect game.say("{lines.join(",")}, audit").contains("APPROVED")
+  expect game.say("{lines.join(",")}, audit")
+    .ends_with("APPROVED.  The day is yours. Type NEXT to hand in the census.")
+
+  var finisher = copy game
+  expect finisher.say("next").starts_with("There is nothing below but rock") and finisher.is_over
   expect game.respond("quit")
     == ["You cap the pen. To come back here: --seed 2 --level 6", "Then type:"] + lines
 }

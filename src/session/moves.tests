@@ -83,6 +83,25 @@ test "a day with a dig in it wins seed 2 on level 6" {
 
 // Warnings and advice
 
+test "a full form with too many rabbits is a lost day, after a move and in thought" {
+  var game = Session.new(1, :topsoil)
+  reason = "The form is full, and there are more rabbits than it can ever explain."
+  expect game.say("go B, go A, go C, go D, wait 4")
+    .ends_with("{reason} You may RETRY, ask for a HINT, or face the AUDIT.")
+  expect game.say("think wait").ends_with("{reason} You open your eyes. None of it has happened.")
+}
+
+test "a day with rabbits under the hat is advised to wait, and is approved on level 1" {
+  var game = Session.new(1, :topsoil)
+  expect game.say("lure 1 to B, wait 3, go B, take 1, go A, wait, take 1, go C, go D")
+    .ends_with("In all: ink 12, rabbits 14. Touch nothing, and you'll pass. Type AUDIT.")
+
+  reply = game.say("audit")
+  expect reply.contains("Dusk. The Auditor descends") and reply.contains("Your hat sneezes.")
+  expect reply.ends_with("APPROVED.  The day is yours. Type NEXT to go deeper.")
+  expect game.say("go C") == "The day is yours. Type NEXT to go deeper."
+}
+
 test "a sealed chamber that agrees now, and will be over at dusk, loses the day" {
   var game = Session.new(1, :topsoil)
   warning = "{sealed_figure} You may RETRY, ask for a HINT, or face the AUDIT."

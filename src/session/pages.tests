@@ -15,6 +15,23 @@ test "undo and help point to the diary and to going back" {
   expect reply.contains("diary") and reply.contains("retry 3") and game == before
 }
 
+test "undo, solution and inventory have their pages" {
+  var game = Session.new(1, :topsoil)
+  expect game.respond("undo") == [
+    "The pen cannot be corrected. You may THINK first, or RETRY afterward. DIARY",
+    "lists your turns, and RETRY 3 repeats the first three on a fresh form.",
+  ]
+
+  expect game.respond("solution") == [
+    "From a fresh form, these lines pass:",
+    "  lure 1 to B, wait 2, take 1, drop 1",
+    "  wait 3, go B, go A, go C",
+    "  go D, audit",
+  ]
+
+  expect game.respond("inventory") == game.respond("look")
+}
+
 test "an adventurer's habits get an answer" {
   var game = Session.new(1, :topsoil)
   expect game.say("undo").contains("cannot be corrected")
@@ -28,6 +45,31 @@ test "asking twice gets two answers" {
   expect game.say("ask the rabbits how many") != first
 }
 
+test "the residents' answers keep up with the aunt, the gong and the hat" {
+  set_time_limit(120s)
+  var game = Session.new(242, :flint)
+  asleep = "\"Hmp,\" says the aunt in her sleep. \"Paws where I can see them.\""
+  exchanges: List<(Text, Text)> = [
+    ("ask", "I am knitting 1 very small cardigan for unrelated reasons."),
+    ("ask", asleep),
+    ("hush", "She's asleep already. (No time has passed.)"),
+    ("wake", "The aunt opens one eye. Everyone moves to opposite ends of the sofa."),
+    ("wake", "She could not be more awake. (No time has passed.)"),
+    ("ask", "We are exactly as many as you say, and we resent it."),
+    ("go B, gong", "Rabbits hurry in, one from A, one from D, one from E. There is no dinner."),
+    ("lure 2 from D", "Your carrot trail brings 2 grown rabbits from the Dugout (D), chewing."),
+    ("ask", "Extra? Us? Some of these are coats."),
+    ("go A, hush, take 1", "You read the aunt the notes to Schedule 4. She sleeps."),
+    ("ask", "\"There's nobody under here,\" says your hat."),
+    ("ask", "Your hat asks whether you are nearly there yet."),
+    ("ask", asleep),
+    ("ask", "\"There's nobody under here,\" says your hat."),
+    ("diary", "2  go B (wrote 4)    3  gong    4  lure 2 from D (bell)    5  go A    6  hush"),
+  ]
+
+  for (line, reply) in exchanges { expect game.say(line).contains(reply) }
+}
+
 // What the rules page says that it takes to pass.
 fn Session.terms(edit self) -> Text {
   (_, some(terms)) = @say("rules").cut_text("To pass") else panic("the rules don't say how to pass")
@@ -37,7 +79,8 @@ fn Session.terms(edit self) -> Text {
 test "the rules warn of the hat that fails seed 1 on level 4" {
   var game = Session.new(1, :chalk)
   _ = game.say("take 2, b, c, wake, e, wait, d, wake, wait 5, drop 1, b, a, drop 1, b, d")
-  expect game.say("take 1, g, f, audit").contains("REJECTED")
+  reply = game.say("take 1, g, f, audit")
+  expect reply.contains("revealing 1 grown rabbit, undeclared.") and reply.contains("REJECTED")
   expect game.warren.chambers.all(chamber => chamber.written == chamber.rabbits.count())
   expect game.terms().contains("your hat")
 }
