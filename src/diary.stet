@@ -1,6 +1,7 @@
 // The turns that have been taken on this form, and how they're shown.
 import ./orders
 import ./warren { Action, Warren, can_follow }
+import ./spelling
 
 const number_width = 4
 
@@ -46,5 +47,5 @@ fn Entry.line(self) -> Text {
   if @has_bell { marks.push("bell") }
   number = "{@before.turn + 1}".pad_start(number_width)
   note = if marks.is_empty() { "" } else { " ({marks.join(", ")})" }
-  "{number}  {orders.spell(@move)}{note}"
+  "{number}  {spelling.phrase(@move)}{note}"
 }

@@ -1,10 +1,12 @@
-// What the old rabbit can see: a win from here, or else the last turn that had one.
+// What the old rabbit can see: a win from here, or else the last turn that had one. A plan always
+// has a move for each turn since dawn, while other lists of moves start from the present turn.
 import ./day
 import ./diary { Entry }
 import ./orders
 import ./puzzle { Site }
 import ./solver { Search }
 import ./warren { Action, Warren, no_digging }
+import ./spelling
 
 // A hint tries these searches in turn, from the quickest to the most thorough.
 const widths: List<Size> = [2, 8, 32]
@@ -53,11 +55,11 @@ fn look_ahead(warren: Warren, sites: [Site], plans: [List<Action>], searches: Si
   Search { moves: none, effort }
 }
 
-// Whether the rest of a plan wins from here. A plan has a move for each turn since dawn.
+// Whether the rest of a plan wins from here.
 fn still_wins(warren: Warren, sites: [Site], plan: [Action]) -> Bool {
   claim if result and warren.lost_cause() returns cause { cause is none } by {
     if warren.turn < plan.size and warren.lost_cause() is not none {
-      day.warning_is_true(warren, sites, orders.spell_plan(plan[warren.turn..]))
+      day.warning_is_true(warren, sites, spelling.phrases_to_audit(plan[warren.turn..]))
     }
   }
 
@@ -66,7 +68,7 @@ fn still_wins(warren: Warren, sites: [Site], plan: [Action]) -> Bool {
 
 // Whether the moves win when they're typed in the words that hints give them, one to a line.
 fn wins_as_hinted(warren: Warren, sites: [Site], moves: [Action]) -> Bool {
-  day.won_by_typing(warren, sites, orders.spell_plan(moves)) is not none
+  day.won_by_typing(warren, sites, spelling.phrases_to_audit(moves)) is not none
 }
 
 // The latest turn in the diary at which a hint would see a win. Once patience has run out, a turn

@@ -1,5 +1,6 @@
 import ./levels { Level }
 import ./samples { after, corridor, square, with_spade }
+import ./spelling
 
 test "with less patience the turn may be earlier, but a hint still sees a win there" {
   var earlier = 0
@@ -18,7 +19,8 @@ test "with less patience the turn may be earlier, but a hint still sees a win th
 
 test "the kept plan is seen with no patience at all" {
   dealt = puzzle.generate(43, Level.clay)
-  line = orders.parse(orders.spell_plan(dealt.solution).join(",").lower_ascii(), dealt.sites)
+  line =
+    orders.parse(spelling.phrases_to_audit(dealt.solution).join(",").lower_ascii(), dealt.sites)
   entries = day.play(dealt.start, dealt.sites, line).entries
   for turns in 1..=entries.size {
     expect turn_to_go_back_to(entries[..turns], dealt.sites, [dealt.solution], 0) == turns - 1

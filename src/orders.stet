@@ -41,7 +41,6 @@ pub type Mistake =
   | turn_not_passed
 
 pub const think_example = "think take 2, go B"
-const orders_per_line = 4
 
 // Reads orders that are separated by commas or semicolons. The text has to be in lower case.
 // Only "the" is skipped. There's no undo, so any other word is a mistake where it doesn't belong.
@@ -188,57 +187,4 @@ fn Place.resolve(self, sites: [Site], warren: Warren) -> Size {
 fn Party.among(self, rabbits: Rabbits) -> Rabbits {
   if @only_kits { return Rabbits { kits: @count else rabbits.kits } }
   if @count is some(count) { rabbits.eldest(count) } else { rabbits }
-}
-
-// Whether any words mean this action now. A count takes grown rabbits first, so none ask for kits
-// along with only some of the grown ones. A plan can come to need that if an earlier move changes.
-pub fn can_spell(action: Action, warren: Warren) -> Bool {
-  (source, party) = match action {
-    :pick_up(party) | :lure_to(_, party) => (warren.chambers[warren.here].rabbits, party)
-    :put_down(party) => (warren.hat, party)
-    :lure_from(from, party) => ((warren.chambers.get(from) else return false).rabbits, party)
-    :walk(_) | :wait | :wake | :hush | :collapse(_) | :dig(_) | :gong => return true
-  }
-
-  party.grown == 0 or party.kits == 0 or party.grown >= source.grown
-}
-
-// What to type for just these moves. A run of waits is one order.
-pub fn spell_moves(moves: [Action]) -> List<Text> {
-  moves.chunks_by(move => move).flat_map(run => {
-    if run[0] == :wait and run.size > 1 { ["wait {run.size}"] } else { run.map(spell) }
-  })
-}
-
-// What to type for the solver's moves, ending with the audit, which does the last of the waiting.
-pub fn spell_plan(moves: [Action]) -> List<Text> {
-  last = moves.find_last_where(move => move != :wait) else return ["audit"]
-  spell_moves(moves[..last + 1]) + ["audit"]
-}
-
-pub fn listing(moves: [Action]) -> List<Text> { lay_out(spell_plan(moves)) }
-
-// Breaks lines only between orders, so that each can be typed as it stands.
-pub fn lay_out(phrases: [Text]) -> List<Text> {
-  phrases.chunks(orders_per_line).map(chunk => "  {chunk.join(", ")}")
-}
-
-pub fn spell(action: Action) -> Text {
-  match action {
-    :walk(to) => "go {letter(to)}"
-    :wait => "wait"
-    :pick_up(party) => "take {spell_party(party)}"
-    :put_down(party) => "drop {spell_party(party)}"
-    :lure_to(to, party) => "lure {spell_party(party)} to {letter(to)}"
-    :lure_from(from, party) => "lure {spell_party(party)} from {letter(from)}"
-    :wake => "wake"
-    :hush => "hush"
-    :collapse(toward) => "collapse {letter(toward)}"
-    :dig(toward) => "dig {letter(toward)}"
-    :gong => "gong"
-  }
-}
-
-fn spell_party(party: Rabbits) -> Text {
-  if party.grown == 0 { party.kits.with_noun("kit", "kits") } else { "{party.count()}" }
 }

@@ -1,4 +1,5 @@
 import ./samples { after, corridor, square, waits }
+import ./spelling
 
 // What the order means in chamber A, which has two grown rabbits and a kit. B has three and a kit.
 fn meaning(text: Str) -> (Action, Int) {
@@ -57,14 +58,10 @@ test "a spelled action reads back as itself" {
     :gong,
   ]
 
-  for action in actions { expect meaning(spell(action).lower_ascii()) == (action, 1) }
+  for action in actions {
+    expect meaning(spelling.phrase(action).lower_ascii()) == (action, 1)
+  }
 }
-
-expect spell_plan([:wait, :wait, :wake, :wait, :walk(1), :wait])
-  == ["wait 2", "wake", "wait", "go B", "audit"]
-
-expect spell_plan([:wait, :wait]) == ["audit"]
-expect spell_moves([:wait, :gong, :gong, :wait, :wait]) == ["wait", "gong", "gong", "wait 2"]
 
 const verbs: List<Text> = [
   "go", "collapse", "dig", "take", "drop", "lure", "wake", "hush", "gong", "wait", "audit",

@@ -6,6 +6,7 @@ import ./levels { Level }
 import ./orders
 import ./solver
 import ./warren { Action, Rabbits, Setup, Tunnel, Warren }
+import ./spelling
 
 pub const grid_size = 3
 const search_width = 2
@@ -53,11 +54,15 @@ pub fn generate(seed: Int, level: Level) -> Puzzle {
   }
 }
 
+// The solution as it's printed.
+pub fn Puzzle.solution_lines(self) -> List<Text> {
+  spelling.lines(spelling.phrases_to_audit(@solution))
+}
+
 // Whether the solution, typed as it's printed, leaves every figure true at dusk with nobody under
 // the hat.
 pub fn Puzzle.ends_perfectly(self) -> Bool {
-  day.won_by_typing(@start, @sites, orders.listing(@solution)) is some(dusk)
-    and dusk.hat.count() == 0
+  day.won_by_typing(@start, @sites, @solution_lines()) is some(dusk) and dusk.hat.count() == 0
 }
 
 // Grows a connected warren on the grid, and then adds tunnels that make loops.

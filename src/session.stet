@@ -14,6 +14,7 @@ import ./puzzle { Puzzle }
 import ./residents
 import ./story
 import ./warren { Action, Refusal, Warren, can_follow }
+import ./spelling
 
 pub type Session {
   seed: Int,
@@ -132,7 +133,7 @@ fn Session.obey(edit self, command: Command) -> List<Text> {
     @is_over == (command is :quit or (command is :next and was_approved and old @level == :bedrock))
   }
 
-  claim if command is :solution { succeeds and result[1..] == orders.listing(@puzzle.solution) }
+  claim if command is :solution { succeeds and result[1..] == @puzzle.solution_lines() }
 
   match command {
     :look => @map()
@@ -145,7 +146,7 @@ fn Session.obey(edit self, command: Command) -> List<Text> {
       paragraph(residents.answer(@warren, @times_asked - 1))
     }
     :hint => @hint()
-    :solution => ["From a fresh form, these lines pass:"] + orders.listing(@puzzle.solution)
+    :solution => ["From a fresh form, these lines pass:"] + @puzzle.solution_lines()
     :diary => diary.page(@entries)
     :undo => paragraph(
       "The pen cannot be corrected. You may THINK first, or RETRY afterward. DIARY lists your turns, and RETRY 3 repeats the first three on a fresh form."

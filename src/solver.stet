@@ -2,6 +2,7 @@
 // It never digs.
 import ./orders
 import ./warren { Action, Rabbits, Warren, hat_capacity, no_digging }
+import ./spelling
 
 // A trail longer than this is legal, but rarely needed, and would slow the search.
 const largest_party = 4
@@ -13,7 +14,7 @@ type Attempt { warren: Warren, moves: List<Action>, error: Int }
 pub fn outcome(start: Warren, moves: [Action]) -> Warren? {
   var warren = copy start
   for move in moves {
-    if not orders.can_spell(move, warren) { return none }
+    if not spelling.can_spell(move, warren) { return none }
     _ = warren.act(move) catch _ { return none }
   }
 

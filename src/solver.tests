@@ -61,14 +61,14 @@ test "a win needs moves that a player can ask for" {
   }
 
   mixed = Rabbits { grown: 1, kits: 1 }
-  plans: List<List<Action>> = [
+  unspellable: List<List<Action>> = [
     [:pick_up(mixed)],
     [:lure_to(1, mixed)],
     [:walk(1), :lure_from(0, mixed)],
     [:pick_up(Rabbits { grown: 2, kits: 1 }), :put_down(mixed)],
   ]
 
-  for moves in plans {
+  for moves in unspellable {
     _ = after(setup, moves)
     expect outcome(strictly(setup), moves) is none
   }

@@ -1,6 +1,8 @@
 // Answers `hint` with a move, or else with a turn to go back to.
 part of session
 
+import ../spelling
+
 fn Session.hint(edit self) -> List<Text> {
   if @has_won() { return @way_onward() }
   if @warren.is_dusk() { return @send_back("The day is over.") }
@@ -12,7 +14,7 @@ fn Session.hint(edit self) -> List<Text> {
   )
 
   @plan = diary.moves(@entries) + moves
-  step = orders.spell_plan(moves)[0]
+  step = spelling.phrases_to_audit(moves)[0]
   paragraph("An old rabbit murmurs, to nobody: \"If it were me, which it isn't, I'd {step}.\"")
 }
 

@@ -1,6 +1,7 @@
 import ../samples { corridor, unspellable_win, with_spade }
 import ../solver
 import ../warren { Rabbits, Setup }
+import ../spelling
 
 const cant_see = "An old rabbit studies your form for a long time. \"There may be a way, dear, but I can't see it.\""
 
@@ -205,6 +206,6 @@ fn Session.check_hints_along(self, win: [Action]) {
       expect idler.hinted_turn() is some(named) and named >= turn
     }
 
-    _ = game.say(orders.spell(win[turn]))
+    _ = game.say(spelling.phrase(win[turn]))
   }
 }

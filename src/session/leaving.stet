@@ -1,6 +1,8 @@
 // The ways out of a level: down the stairs by `next`, or away by `quit`.
 part of session
 
+import ../spelling
+
 fn Session.way_onward(self) -> List<Text> {
   paragraph(
     if not @has_won() {
@@ -42,5 +44,5 @@ fn Session.bookmark(self, purpose: Str, level: Level) -> List<Text> {
 // The lines that bring back the turns on this form.
 fn Session.way_back(self) -> List<Text> {
   if @entries.is_empty() { return [] }
-  ["Then type:"] + orders.lay_out(orders.spell_moves(diary.moves(@entries)))
+  ["Then type:"] + spelling.lines(spelling.phrases(diary.moves(@entries)))
 }

@@ -1,4 +1,5 @@
 import ../warren { LostCause }
+import ../spelling
 
 test "thinking shows the map that the moves would make, and changes nothing" {
   var game = Session.new(1, :topsoil)
@@ -158,7 +159,7 @@ test "the advice fits the warren, both after a move and in thought" (
 ) {
   for dealt in dealt_games {
     var game = copy dealt
-    solution = orders.spell_plan(game.puzzle.solution)
+    solution = spelling.phrases_to_audit(game.puzzle.solution)
     for line in solution[..Int(kept) % solution.size] { game.check_advice(line) }
     for (pick, way) in picks { game.check_advice(game.detour(pick, way)) }
   }
