@@ -37,8 +37,8 @@ pub fn play(start: Warren, sites: [Site], orders: [Order]) -> Played {
 // The warren after a player types this line. Returns none if it isn't a line of moves, or has a
 // mistake or a refusal in it. At dusk, moves are read and do nothing.
 pub fn after_line(start: Warren, sites: [Site], line: Str) -> Warren? {
-  :play(text) = commands.parse(line) else return none
-  typed = orders.parse(text, sites) catch _ { return none }
+  command = commands.parse(line, sites) catch _ { return none }
+  :play(typed) = command else return none
   if start.is_dusk() { return start }
   played = play(start, sites, typed) catch _ { return none }
   played.warren

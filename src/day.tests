@@ -1,10 +1,9 @@
-import ./orders
-import ./samples { after, corridor, courtship, square }
+import ./samples { after, corridor, courtship, orders_in, square }
 import ./warren { Setup }
 
 fn played(setup: Setup, line: Str) -> Played {
   sites = square[..setup.residents.size]
-  play(after(setup, []), sites, orders.parse(line, sites))
+  play(after(setup, []), sites, orders_in(line, sites))
 }
 
 test "each order sees what the earlier ones did" {

@@ -1,5 +1,5 @@
 import ./levels { Level }
-import ./samples { after, corridor, square, with_spade }
+import ./samples { after, corridor, orders_in, square, with_spade }
 import ./spelling
 
 test "with less patience the turn may be earlier, but a hint still sees a win there" {
@@ -19,8 +19,7 @@ test "with less patience the turn may be earlier, but a hint still sees a win th
 
 test "the kept plan is seen with no patience at all" {
   dealt = puzzle.generate(43, Level.clay)
-  line =
-    orders.parse(spelling.phrases_to_audit(dealt.solution).join(",").lower_ascii(), dealt.sites)
+  line = orders_in(spelling.phrases_to_audit(dealt.solution).join(","), dealt.sites)
   entries = day.play(dealt.start, dealt.sites, line).entries
   for turns in 1..=entries.size {
     expect turn_to_go_back_to(entries[..turns], dealt.sites, [dealt.solution], 0) == turns - 1

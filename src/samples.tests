@@ -1,4 +1,6 @@
 // Small warrens for the tests of every module.
+import ./commands
+import ./orders { Order }
 import ./puzzle { Cell, Puzzle, Site }
 import ./warren { Action, Rabbits, Setup, Tunnel, Warren }
 
@@ -34,6 +36,11 @@ pub fn after(setup: Setup, actions: [Action]) -> Warren {
 }
 
 pub fn waits(turns: Size) -> List<Action> { List.filled(turns, Action.wait) }
+
+pub fn orders_in(line: Str, sites: [Site]) -> List<Order> {
+  :play(typed) = commands.parse(line, sites) else panic("that isn't a line of moves")
+  typed
+}
 
 // A puzzle that's drawn on the square. Nothing checks that its solution wins.
 pub fn small_puzzle(setup: Setup, solution: [Action]) -> Puzzle {

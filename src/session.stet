@@ -2,14 +2,14 @@
 part session/hinting, session/leaving, session/going_back, session/moves, session/pages
 
 import unicode/wrapping
-import ./commands { Command }
+import ./commands { Command, Mistake }
 import ./day
 import ./diary { Entry, records }
 import ./hints { passes_untouched }
 import ./levels { Level }
 import ./manual
 import ./map
-import ./orders { Mistake }
+import ./orders { Order, SolidEarth }
 import ./puzzle { Puzzle }
 import ./residents
 import ./story
@@ -55,14 +55,14 @@ pub fn Session.new(seed: Int, level: Level) -> Session {
 }
 
 pub fn Session.respond(edit self, line: Str) -> List<Text> {
-  spec command = commands.parse(line)
+  spec command = some(commands.parse(line, old @puzzle.sites)) catch _ { none }
 
   // No line rewrites a figure or loses a rabbit, unless it starts a fresh form.
-  claim if command is :retry(0) {
+  claim if command is some(:retry(0)) {
     @warren == old @puzzle.start and @level == old @level
-  } else if command is :retry(turn) and turn < old @entries.size {
+  } else if command is some(:retry(turn)) and turn < old @entries.size {
     @warren == (old @entries)[turn].before and @level == old @level
-  } else if command is :next and (old @warren).is_approved() and old @level != :bedrock {
+  } else if command is some(:next) and (old @warren).is_approved() and old @level != :bedrock {
     @warren == @puzzle.start and Int(@level) == Int(old @level) + 1
   } else {
     can_follow(old @warren, @warren) and @level == old @level
@@ -70,7 +70,7 @@ pub fn Session.respond(edit self, line: Str) -> List<Text> {
 
   // Going back forgets just the later turns, and every figure that's left is as it was. No other
   // line on this level changes what the diary has already.
-  claim if command is :retry(turn) and turn < (old @warren).turn {
+  claim if command is some(:retry(turn)) and turn < (old @warren).turn {
     @warren.turn == turn and @entries == (old @entries)[..turn] and can_follow(@warren, old @warren)
   } else if @level == old @level {
     @entries.size >= old @entries.size
@@ -79,7 +79,7 @@ pub fn Session.respond(edit self, line: Str) -> List<Text> {
   }
 
   // Only a line of moves that's carried out whole takes any time.
-  claim if command is not (:retry(_) | :next)
+  claim if command is not some(:retry(_) | :next)
       and day.after_line(old @warren, old @puzzle.sites, line) is none {
     @warren == old @warren
   }
@@ -87,9 +87,11 @@ pub fn Session.respond(edit self, line: Str) -> List<Text> {
   // A line does just what it did when the solution or the hint was checked.
   claim if day.after_line(old @warren, old @puzzle.sites, line) is some(after) { @warren == after }
 
-  @obey(commands.parse(line)) catch e {
+  @obey(commands.parse(line, @puzzle.sites)) catch e {
     reason = match e {
       Mistake(mistake) => story.mistake(mistake)
+      SolidEarth(earth) => story.solid_earth(earth.direction)
+      TurnNotPassed(_) => story.turn_not_passed
       Refusal(refusal) => story.refusal(@puzzle.sites, refusal)
     }
 
@@ -140,7 +142,7 @@ fn Session.obey(edit self, command: Command) -> List<Text> {
     :help => page(manual.commands)
     :rules =>
       page(manual.rules(@warren.checks_hat)) + [""] + page(map.legend).map(line => "  {line}")
-    :think(text) => @think(text)
+    :think(typed) => @think(typed)
     :ask => {
       @times_asked += 1
       paragraph(residents.answer(@warren, @times_asked - 1))
@@ -151,8 +153,7 @@ fn Session.obey(edit self, command: Command) -> List<Text> {
     :undo => paragraph(
       "The pen cannot be corrected. You may THINK first, or RETRY afterward. DIARY lists your turns, and RETRY 3 repeats the first three on a fresh form."
     )
-    :play(text) => @play(text)
-    :crowded(word, in_list) => fail Mistake.needs_own_line(word, in_list)
+    :play(typed) => @play(typed)
     :retry(0) => {
       @warren = @puzzle.start
       @entries.clear()
@@ -162,7 +163,6 @@ fn Session.obey(edit self, command: Command) -> List<Text> {
         + @arrival()
     }
     :retry(turn) => @go_back(turn)
-    :unclear_retry => fail Mistake.usage("retry 3")
     :next => @descend()
     :quit => {
       @is_over = true

@@ -1,7 +1,8 @@
 // What the game says about moves, refusals and the audit. Each Text is a paragraph.
 import unicode
+import ./commands { Mistake }
 import ./map { letter }
-import ./orders { Mistake }
+import ./orders { Direction }
 import ./puzzle { Site }
 import ./warren { Action, LostCause, Rabbits, Refusal, Warren }
 
@@ -106,10 +107,12 @@ pub fn mistake(mistake: Mistake) -> Text {
     :no_count => "How many? Give a number, or say \"all\"."
     :needs_own_line(word, false) => "{word.upper_ascii()} goes on a line of its own."
     :needs_own_line(word, true) => "{word.upper_ascii()} goes on a line of its own, with no commas."
-    :solid_earth(direction) => "To the {direction.name} there's only earth."
-    :turn_not_passed => "You haven't got past that turn. Try DIARY."
   }
 }
+
+pub fn solid_earth(direction: Direction) -> Text { "To the {direction.name} there's only earth." }
+
+pub const turn_not_passed = "You haven't got past that turn. Try DIARY."
 
 // Keeps a stray key from sending an escape sequence back to the terminal.
 fn echo(word: Str) -> Text {

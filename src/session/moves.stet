@@ -1,11 +1,10 @@
 // Answers a line of moves, whether it's made or only thought about.
 part of session
 
-fn Session.play(edit self, text: Str) -> List<Text> {
-  line = orders.parse(text, @puzzle.sites)
+fn Session.play(edit self, typed: [Order]) -> List<Text> {
   if @warren.is_dusk() { return @way_onward() }
 
-  played = day.play(@warren, @puzzle.sites, line)
+  played = day.play(@warren, @puzzle.sites, typed)
   @warren = played.warren
   @entries.extend(played.entries)
 
@@ -16,12 +15,10 @@ fn Session.play(edit self, text: Str) -> List<Text> {
   events + @map() + advice(@warren)
 }
 
-fn Session.think(self, text: Str) -> List<Text> {
-  if text.is_blank() { fail Mistake.usage(orders.think_example) }
-  line = orders.parse(text, @puzzle.sites)
+fn Session.think(self, typed: [Order]) -> List<Text> {
   if @warren.is_dusk() { return @way_onward() }
 
-  imagined = day.play(@warren, @puzzle.sites, line).warren
+  imagined = day.play(@warren, @puzzle.sites, typed).warren
   prospect = if passes_untouched(imagined) {
     "That would pass the audit. "
   } else if imagined.lost_cause() is some(cause) {

@@ -1,9 +1,11 @@
-import ./samples { after, corridor, square, waits }
+import ./samples { after, corridor, orders_in, square, waits }
+import ./orders { SolidEarth }
 import ./spelling
+import ./warren { Action, Rabbits }
 
 // What the order means in chamber A, which has two grown rabbits and a kit. B has three and a kit.
 fn meaning(text: Str) -> (Action, Int) {
-  [order] = parse(text, square) else panic("expected one order")
+  [order] = orders_in(text, square) else panic("expected one order")
   order.resolve(square, after(corridor([2, 3, 0, 0]), waits(4)))
 }
 
@@ -28,7 +30,7 @@ test "waits are repeated" {
 }
 
 test "a line can hold several orders" {
-  expect parse("wake aunt, collapse tunnel to b; gong", square)
+  expect orders_in("wake aunt, collapse tunnel to b; gong", square)
     == [:wake, :collapse(:chamber(1)), :gong]
 }
 
@@ -36,7 +38,7 @@ test "mistakes are named" {
   expect meaning("juggle 3") fails :unknown_word("juggle")
   expect meaning("e") fails :unknown_word("e")
   expect meaning("go z") fails :unknown_place("z")
-  expect meaning("north") fails :solid_earth(:north)
+  expect meaning("north") fails SolidEarth { direction: :north }
   text =
     each("go", "take 0", "take -1", "take 99999999999999999999", "lure 2 b", "wait 0", "b c", ",")
   expect meaning(text) fails :usage(_)
@@ -106,7 +108,7 @@ fn says_how_many(words: [Text]) -> Bool {
 // Tries these words, and every way to add up to `room` more.
 fn first_misreading(words: [Text], room: Int) -> Text? {
   phrase = words.join(" ")
-  orders = parse(phrase, square) catch _ { List<Order>() }
+  orders = orders_in(phrase, square) catch _ { List<Order>() }
   said = words.filter(word => word != "the")
   for order in orders {
     if not says_how_many(said) {
@@ -154,5 +156,5 @@ test "a noun that belongs in an order leaves its meaning alone" {
     ("enter the tunnel to the den", "go d"),
   )
 
-  expect parse(wordy, square) == parse(plain, square)
+  expect orders_in(wordy, square) == orders_in(plain, square)
 }
