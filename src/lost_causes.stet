@@ -1,230 +1,147 @@
-// Why the warning that a day can't be won is never false.
+// Decides whether a day is lost. lost_cause_proofs.stet shows why the answer is never false.
 part of warren
 
-// Once the warning is given, no later state of that warren passes the audit.
-pub proof fn warning_is_final(now: Warren, later: Warren) {
-  require now.lost_cause() is not none, can_follow(now, later)
-  claim not later.is_approved()
+pub type LostCause = too_many_rabbits | too_little_time | sealed_off | beyond_mending
 
-  lost_fails_audit(later)
-}
+pub const no_digging: List<Size?> = [none]
 
-proof fn lost_fails_audit(warren: Warren) {
-  require warren.is_lost()
-  claim not warren.is_approved()
-
-  // At dusk, the forecast is what's there.
-  if warren.is_approved() {
-    prove warren.bells_to_come() == 0
-    prove every at in 0..warren.chambers.size { warren.ends_true(at) }
-    prove not warren.misses_blank(none) and not warren.misses_error(none)
-  }
-}
-
-// Digging where there's no rubble would reach nothing new.
-proof fn only_rubble_counts(warren: Warren, dug: Size?) {
-  require every at, tunnel in warren.tunnels { dug != at or tunnel.passage is not :collapsed }
-  claim if warren.misses_blank(none) { warren.misses_blank(dug) }
-  claim if warren.misses_error(none) { warren.misses_error(dug) }
-}
-
-// The move is allowed, and leads from one warren to the other.
-spec fn is_step(before: Warren, action: Action, after: Warren) -> Bool {
-  before.allows(action)
-    and has_other_effects(before, action, after)
-    and after.turn == before.turn + 1
-    and after.dusk == before.dusk
-    and keeps_ink(before.chambers, after.chambers)
-    and before.leaves_herds(action, after)
-    and every at, chamber in before.chambers {
-      (action is :walk(to) and at == to) or after.chambers[at].written == chamber.written
-    }
-}
-
-// A move fills at most the blank that it walks into, and any dig has been allowed for.
-proof fn stays_lost(before: Warren, action: Action, after: Warren) {
-  require is_step(before, action, after)
-  require after.checks_hat == before.checks_hat and after.total() >= before.total()
-  claim if before.is_lost() { after.is_lost() }
-
-  // A full form can't gain any ink, and the rabbits never get fewer.
-  if before.is_overfull() {
-    prove ink_total(after.chambers) == ink_total(before.chambers)
+// Says why the audit can no longer be passed, if that's plain. A game can also be lost subtly.
+pub fn Warren.lost_cause(self) -> LostCause? {
+  claim match result {
+    some(:too_many_rabbits) => @is_overfull()
+    some(:too_little_time) => @is_out_of_time()
+    some(:sealed_off) => @is_sealed_off()
+    some(:beyond_mending) => @is_beyond_mending()
+    none => not @is_beyond_mending()
   }
 
-  // The blanks can't run out faster than the turns.
-  prove blank_count(after.chambers) >= blank_count(before.chambers) - 1
-
-  if action is :dig(to) {
-    digs_in_vain(before, to, after)
-  } else {
-    stays_sealed(before, action, after)
-  }
-}
-
-// Any other move leaves each dig as useless as it was.
-proof fn stays_sealed(before: Warren, action: Action, after: Warren) {
-  require is_step(before, action, after), action is not :dig(_)
-  require before.can_afford_dig() or not after.can_afford_dig()
-  claim if before.is_sealed_off() { after.is_sealed_off() }
-  claim if before.is_beyond_mending() { after.is_beyond_mending() }
-
+  digs = @possible_digs()
   prove every dug: Size? {
-    (after.misses_blank(dug) or not before.misses_blank(dug))
-      and (after.misses_error(dug) or not before.misses_error(dug))
+    if @can_dig_in_time(dug) and not digs.has(dug) {
+      (@misses_blank(dug) or not @misses_blank(none))
+        and (@misses_error(dug) or not @misses_error(none))
+    }
   } by {
-    still_misses(before, action, after, dug)
+    only_rubble_counts(self, dug)
   }
 
-  prove every dug: Size? {
-    if after.can_dig_in_time(dug) { before.can_dig_in_time(dug) }
-  } by {
-    if dug is some(at) and before.tunnels.get(at) is some(tunnel) {
-      gains_no_ground(before, action, after, tunnel.from, after.dusk - after.turn - 2)
-
-      // Rubble can be dug from its other end too.
-      gains_no_ground(before, action, after, tunnel.to, after.dusk - after.turn - 2)
-    }
-  }
+  @lost_cause_despite(digs)
 }
 
-// Without a dig, a move shortens no walk by more than the turn that it takes.
-proof fn gains_no_ground(before: Warren, action: Action, after: Warren, to: Int, turns: Int) {
-  require before.allows(action), has_other_effects(before, action, after), action is not :dig(_)
-  require after.chambers.size == before.chambers.size, turns >= 0
-  claim if after.can_walk_to(to, turns) { before.can_walk_to(to, turns + 1) }
-
-  if turns > 0 {
-    gains_no_ground(before, action, after, to, turns - 1)
-    prove every from in 0..after.chambers.size {
-      if after.can_walk_to(from, turns - 1) and has_way(after.tunnels, from, to) {
-        before.can_walk_to(from, turns) and has_way(before.tunnels, from, to)
-      }
-    } by {
-      gains_no_ground(before, action, after, from, turns - 1)
-    }
-  }
+// Rubble is a cause only if it would be one whichever one of these digs were chosen.
+pub fn Warren.lost_cause_despite(self, digs: [Size?]) -> LostCause? {
+  if @lost_cause_at_a_glance(digs) is some(cause) { return cause }
+  if digs.all(dug => @has_sealed_error(dug)) { :beyond_mending } else { none }
 }
 
-// A dig was either allowed for, or takes a turn that couldn't be spared.
-proof fn digs_in_vain(before: Warren, to: Size, after: Warren) {
-  require is_step(before, :dig(to), after)
-  claim if before.is_sealed_off() or before.is_beyond_mending() { after.is_lost() }
-
-  if before.can_afford_dig() {
-    dug = before.tunnels.find_where(tunnel => connects(tunnel, before.here, to))
-    prove before.can_dig_in_time(dug)
-    still_misses(before, :dig(to), after, dug)
-  } else {
-    // Either a blank needed that turn, or it was the last, and dusk finds what was forecast.
-    if not after.is_out_of_time() {
-      prove every at, chamber in after.chambers { is_true(chamber) == before.ends_true(at) }
-    }
+// The causes that can be seen without a forecast.
+pub fn Warren.lost_cause_at_a_glance(self, digs: [Size?]) -> LostCause? {
+  blanks = @blanks()
+  if blanks > @turns_left() { return :too_little_time }
+  if blanks > 0 {
+    return if digs.all(dug => @has_sealed_blank(dug)) { :sealed_off } else { none }
   }
+
+  excused = if @checks_hat { 0 } else { hat_capacity }
+  if @rabbit_total() > @written_total() + excused { :too_many_rabbits } else { none }
 }
 
-// What digging `dug` wouldn't reach stays out of reach, so long as no other tunnel is dug, either
-// by this move or `later`.
-proof fn still_misses(before: Warren, action: Action, after: Warren, dug: Size?) {
-  require is_step(before, action, after)
-  require if action is :dig(to) { reconnects(before.tunnels, dug, before.here, to) }
-  claim if before.misses_blank(dug) { after.misses_blank(dug) }
-  claim if before.misses_error(dug) { after.misses_error(dug) }
-
-  // Whatever shut the census taker in still does.
-  prove every region: List<Size> {
-    if before.is_shut_in(region, dug) { after.is_shut_in(region, dug) }
-  }
-
-  // What's out of reach goes on as if it had been left alone.
-  prove every region: List<Size> {
-    if before.fails_outside(region, dug) { after.fails_outside(region, dug) }
-  } by {
-    keeps_forecast(before, action, after, region)
-  }
-}
-
-// The rabbits are where the move put them, and have bred if its turn ended with a bell.
-spec fn Warren.leaves_herds(self, action: Action, after: Warren) -> Bool {
-  every at, chamber in after.chambers {
-    herd = @herd_after(action, at)
-    has_rung = after.bells_rung() > @bells_rung()
-    holds(
-      chamber.rabbits,
-      if has_rung { after_bell(herd, @litter_after(action, at)) } else { herd },
-    )
-  }
-}
-
-// No move changes what a chamber outside the region will hold at dusk.
-proof fn keeps_forecast(before: Warren, action: Action, after: Warren, region: [Size]) {
-  require before.allows(action), has_other_effects(before, action, after)
-  require after.turn == before.turn + 1 and after.dusk == before.dusk
-  require after.chambers.size == before.chambers.size, before.leaves_herds(action, after)
-  require before.is_confined_to(region, none)
-  require if action is :dig(to) { region.has(to) }
-  claim after.is_confined_to(region, none)
-  claim agree_outside(
-    region,
-    before.left_alone(before.bells_to_come()),
-    after.left_alone(after.bells_to_come()),
-  )
-
-  // The move changes neither the rabbits out there nor their next litters.
-  herds = before.left_alone(0)
-  prove every at in 0..herds.size {
-    if not region.has(at) { before.herd_after(action, at) == herds[at] }
-  }
-
-  prove every at in 0..herds.size {
-    if not region.has(at) {
-      before.litter_after(action, at) == before.litter_among(herds, at)
+// The position of each tunnel that the spade might yet reopen, and none for leaving it unused.
+fn Warren.possible_digs(self) -> List<Size?> {
+  claim every dug: Size? {
+    result.has(dug) == match dug {
+      none => true
+      some(at) => @can_dig_in_time(dug) and @tunnels.get(at)?.passage is some(:collapsed)
     }
   }
 
-  rung = after.bells_rung() - before.bells_rung()
-  breeds_apart(before, after, region, rung, after.bells_to_come())
+  var digs = copy no_digging
+
+  // A dig only helps if there's a turn after it, and one for each blank.
+  if @spade != :straight or @turns_left() <= max(@blanks(), 1) { return digs }
+
+  // The walk to the rubble has to leave one turn for the dig, and one after it.
+  is_near = @within_walk(@turns_left() - 2)
+  for at, tunnel in @tunnels {
+    if tunnel.passage == :collapsed and (is_near[tunnel.from] or is_near[tunnel.to]) {
+      digs.push(at)
+    }
+  }
+
+  digs
 }
 
-spec fn agree_outside(region: [Size], these: [Herd], those: [Herd]) -> Bool {
-  these.size == those.size
-    and every at in 0..these.size { region.has(at) or these[at] == those[at] }
-}
+// Says of each chamber whether open tunnels lead to it in this many turns or fewer.
+fn Warren.within_walk(self, turns: Size) -> List<Bool> {
+  claim result.size == @chambers.size
+  claim every at, is_near in result { is_near == @can_walk_to(at, turns) }
 
-// The two have the same aunts and tunnels outside the region.
-spec fn same_rules_outside(region: [Size], before: Warren, after: Warren) -> Bool {
-  after.chambers.size == before.chambers.size
-    and after.tunnels.size == before.tunnels.size
-    and (every at, chamber in before.chambers {
-      region.has(at) or after.chambers[at].aunt == chamber.aunt
+  var near = List.filled_by(@chambers.size, at => at == @here)
+  for walked in 0..turns {
+    invariant near.size == @chambers.size
+    invariant every at, is_near in near { is_near == @can_walk_to(at, walked) }
+
+    near = List.filled_by(near.size, to => {
+      near[to] or any from in 0..near.size { near[from] and @is_open(from, to) }
     })
-    and every at, tunnel in before.tunnels {
-      after.tunnels[at].to == tunnel.to and (region.has(tunnel.to) or after.tunnels[at] == tunnel)
-    }
+  }
+
+  near
 }
 
-// Rabbits outside the region breed the same way, whatever is inside it.
-proof fn breeds_apart(before: Warren, after: Warren, region: [Size], rung: Int, bells: Int) {
-  require before.is_confined_to(region, none), same_rules_outside(region, before, after)
-  require rung >= 0, bells >= 0, agree_outside(region, before.left_alone(rung), after.left_alone(0))
-  claim agree_outside(region, before.left_alone(rung + bells), after.left_alone(bells))
+fn Warren.has_sealed_blank(self, dug: Size?) -> Bool {
+  claim if result { @misses_blank(dug) }
 
-  if bells > 0 {
-    breeds_apart(before, after, region, rung, bells - 1)
-    (these, those) = (before.left_alone(rung + bells - 1), after.left_alone(bells - 1))
-    prove every at in 0..these.size {
-      if not region.has(at) {
-        before.litter_among(these, at) == after.litter_among(those, at)
+  if @tunnels.all(tunnel => tunnel.passage != :collapsed) { return false }
+  reached = @reachable(dug)
+  any at, chamber in @chambers { chamber.written is none and not reached.has(at) }
+}
+
+// No move touches a chamber that's out of reach, so its forecast for dusk is final.
+fn Warren.has_sealed_error(self, dug: Size?) -> Bool {
+  claim result == @misses_error(dug)
+
+  reached = @reachable(dug)
+  var dusk = copy self
+  dusk.wait_for_dusk()
+  any at, chamber in dusk.chambers {
+    chamber.written != chamber.rabbits.count() and not reached.has(at)
+  }
+}
+
+// The chambers that open tunnels lead to from here, and this one. `dug` counts as open.
+fn Warren.reachable(self, dug: Size?) -> List<Size> {
+  claim @is_confined_to(result, dug)
+  claim @can_reach_all(result, dug)
+
+  var reached: List<Size> = [@here], explored = 0
+  while explored < reached.size {
+    invariant every at in 0..explored {
+      every to in 0..@chambers.size {
+        if has_way(@tunnels, reached[at], to) or reconnects(@tunnels, dug, reached[at], to) {
+          reached.has(to)
+        }
       }
     }
-  }
-}
 
-// While nothing is done, the next bell brings the litters that were forecast.
-proof fn idles_on(start: Warren, before: Warren) {
-  require has_idled(start, before)
-  claim every at in 0..before.chambers.size {
-    kits_due(before.chambers, before.tunnels, at)
-      == start.litter_among(start.left_alone(before.bells_rung() - start.bells_rung()), at)
+    invariant @can_reach_all(reached, dug)
+
+    neighbors = @neighbors(reached[explored], dug)
+    for index, neighbor in neighbors {
+      invariant every done in neighbors[..index] { reached.has(done) }
+      invariant @can_reach_all(reached, dug)
+
+      prove has_way(@tunnels, reached[explored], neighbor)
+        or reconnects(@tunnels, dug, reached[explored], neighbor)
+      prove every region: List<Size> {
+        if @is_confined_to(region, dug) { region.has(neighbor) }
+      }
+
+      reached.push_unique(neighbor)
+    }
+
+    explored += 1
   }
+
+  reached
 }
