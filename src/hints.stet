@@ -5,7 +5,7 @@ import ./diary { Entry }
 import ./orders
 import ./puzzle { Site }
 import ./solver { Search }
-import ./warren { Action, Warren, no_digging }
+import ./warren { Action, Warren }
 import ./spelling
 
 // A hint tries these searches in turn, from the quickest to the most thorough.
@@ -31,7 +31,7 @@ fn look_ahead(warren: Warren, sites: [Site], plans: [List<Action>], searches: Si
   claim if result.moves is some(moves) { wins_as_hinted(warren, sites, moves) }
   claim (result.moves is not none)
     == ((any plan in plans { still_wins(warren, sites, plan) })
-      or (warren.lost_cause_despite(no_digging) is none and any at in 0..searches {
+      or (not warren.is_lost_without_digging() and any at in 0..searches {
         solver.search(warren, widths[at]).moves is some(moves)
           and wins_as_hinted(warren, sites, moves)
       }))
@@ -41,7 +41,7 @@ fn look_ahead(warren: Warren, sites: [Site], plans: [List<Action>], searches: Si
   }
 
   // The solver never digs, so it would search in vain on a day that only the spade could save.
-  if warren.lost_cause_despite(no_digging) is not none { return Search { moves: none, effort: 0 } }
+  if warren.is_lost_without_digging() { return Search { moves: none, effort: 0 } }
 
   var effort = 0
   for width in widths[..searches] {

@@ -17,15 +17,18 @@ proof fn lost_fails_audit(warren: Warren) {
   if warren.is_approved() {
     prove warren.bells_to_come() == 0
     prove every at in 0..warren.chambers.size { warren.ends_true(at) }
-    prove not warren.misses_blank(none) and not warren.misses_error(none)
+    prove not warren.misses_blank(:no_dig) and not warren.misses_error(:no_dig)
   }
 }
 
 // Digging where there's no rubble would reach nothing new.
-proof fn only_rubble_counts(warren: Warren, dug: Size?) {
-  require every at, tunnel in warren.tunnels { dug != at or tunnel.passage is not :collapsed }
-  claim if warren.misses_blank(none) { warren.misses_blank(dug) }
-  claim if warren.misses_error(none) { warren.misses_error(dug) }
+proof fn only_rubble_counts(warren: Warren, choice: DigChoice) {
+  require every at, tunnel in warren.tunnels {
+    choice != :reopen(at) or tunnel.passage is not :collapsed
+  }
+
+  claim if warren.misses_blank(:no_dig) { warren.misses_blank(choice) }
+  claim if warren.misses_error(:no_dig) { warren.misses_error(choice) }
 }
 
 // The move is allowed, and leads from one warren to the other.
@@ -69,17 +72,17 @@ proof fn stays_sealed(before: Warren, action: Action, after: Warren) {
   claim if before.is_sealed_off() { after.is_sealed_off() }
   claim if before.is_beyond_mending() { after.is_beyond_mending() }
 
-  prove every dug: Size? {
-    (after.misses_blank(dug) or not before.misses_blank(dug))
-      and (after.misses_error(dug) or not before.misses_error(dug))
+  prove every choice: DigChoice {
+    (after.misses_blank(choice) or not before.misses_blank(choice))
+      and (after.misses_error(choice) or not before.misses_error(choice))
   } by {
-    still_misses(before, action, after, dug)
+    still_misses(before, action, after, choice)
   }
 
-  prove every dug: Size? {
-    if after.can_dig_in_time(dug) { before.can_dig_in_time(dug) }
+  prove every choice: DigChoice {
+    if after.can_dig_in_time(choice) { before.can_dig_in_time(choice) }
   } by {
-    if dug is some(at) and before.tunnels.get(at) is some(tunnel) {
+    if choice is :reopen(at) and before.tunnels.get(at) is some(tunnel) {
       gains_no_ground(before, action, after, tunnel.from, after.dusk - after.turn - 2)
 
       // Rubble can be dug from its other end too.
@@ -112,9 +115,10 @@ proof fn digs_in_vain(before: Warren, to: Size, after: Warren) {
   claim if before.is_sealed_off() or before.is_beyond_mending() { after.is_lost() }
 
   if before.can_afford_dig() {
-    dug = before.tunnels.find_where(tunnel => connects(tunnel, before.here, to))
-    prove before.can_dig_in_time(dug)
-    still_misses(before, :dig(to), after, dug)
+    if before.tunnels.find_where(tunnel => connects(tunnel, before.here, to)) is some(at) {
+      prove before.can_dig_in_time(:reopen(at))
+      still_misses(before, :dig(to), after, :reopen(at))
+    }
   } else {
     // Either a blank needed that turn, or it was the last, and dusk finds what was forecast.
     if not after.is_out_of_time() {
@@ -123,22 +127,21 @@ proof fn digs_in_vain(before: Warren, to: Size, after: Warren) {
   }
 }
 
-// What digging `dug` wouldn't reach stays out of reach, so long as no other tunnel is dug, either
-// by this move or `later`.
-proof fn still_misses(before: Warren, action: Action, after: Warren, dug: Size?) {
+// What this choice wouldn't reach stays out of reach, so long as the move digs no other tunnel.
+proof fn still_misses(before: Warren, action: Action, after: Warren, choice: DigChoice) {
   require is_step(before, action, after)
-  require if action is :dig(to) { reconnects(before.tunnels, dug, before.here, to) }
-  claim if before.misses_blank(dug) { after.misses_blank(dug) }
-  claim if before.misses_error(dug) { after.misses_error(dug) }
+  require if action is :dig(to) { reconnects(before.tunnels, choice, before.here, to) }
+  claim if before.misses_blank(choice) { after.misses_blank(choice) }
+  claim if before.misses_error(choice) { after.misses_error(choice) }
 
   // Whatever shut the census taker in still does.
   prove every region: List<Size> {
-    if before.is_shut_in(region, dug) { after.is_shut_in(region, dug) }
+    if before.is_shut_in(region, choice) { after.is_shut_in(region, choice) }
   }
 
   // What's out of reach goes on as if it had been left alone.
   prove every region: List<Size> {
-    if before.fails_outside(region, dug) { after.fails_outside(region, dug) }
+    if before.fails_outside(region, choice) { after.fails_outside(region, choice) }
   } by {
     keeps_forecast(before, action, after, region)
   }
@@ -161,9 +164,9 @@ proof fn keeps_forecast(before: Warren, action: Action, after: Warren, region: [
   require before.allows(action), has_other_effects(before, action, after)
   require after.turn == before.turn + 1 and after.dusk == before.dusk
   require after.chambers.size == before.chambers.size, before.leaves_herds(action, after)
-  require before.is_confined_to(region, none)
+  require before.is_confined_to(region, :no_dig)
   require if action is :dig(to) { region.has(to) }
-  claim after.is_confined_to(region, none)
+  claim after.is_confined_to(region, :no_dig)
   claim agree_outside(
     region,
     before.left_alone(before.bells_to_come()),
@@ -205,7 +208,7 @@ spec fn same_rules_outside(region: [Size], before: Warren, after: Warren) -> Boo
 
 // Rabbits outside the region breed the same way, whatever is inside it.
 proof fn breeds_apart(before: Warren, after: Warren, region: [Size], rung: Int, bells: Int) {
-  require before.is_confined_to(region, none), same_rules_outside(region, before, after)
+  require before.is_confined_to(region, :no_dig), same_rules_outside(region, before, after)
   require rung >= 0, bells >= 0, agree_outside(region, before.left_alone(rung), after.left_alone(0))
   claim agree_outside(region, before.left_alone(rung + bells), after.left_alone(bells))
 

@@ -61,10 +61,10 @@ spec fn Warren.can_afford_dig(self) -> Bool {
 }
 
 // There would also be a turn left after walking to either end of this tunnel and digging it.
-spec fn Warren.can_dig_in_time(self, dug: Size?) -> Bool {
+spec fn Warren.can_dig_in_time(self, choice: DigChoice) -> Bool {
   turns = @dusk - @turn - 2
   @can_afford_dig()
-    and dug is some(at)
+    and choice is :reopen(at)
     and @tunnels.get(at) is some(tunnel)
     and (@can_walk_to(tunnel.from, turns) or @can_walk_to(tunnel.to, turns))
 }
@@ -81,32 +81,33 @@ spec fn Warren.can_walk_to(self, to: Int, turns: Int) -> Bool {
 
 // A blank can't be reached, whatever is done with the spade.
 spec fn Warren.is_sealed_off(self) -> Bool {
-  every dug: Size? {
-    if dug is none or @can_dig_in_time(dug) { @misses_blank(dug) }
+  every choice: DigChoice {
+    if choice is :no_dig or @can_dig_in_time(choice) { @misses_blank(choice) }
   }
 }
 
-spec fn Warren.misses_blank(self, dug: Size?) -> Bool {
-  any region: List<Size> { @is_shut_in(region, dug) }
+spec fn Warren.misses_blank(self, choice: DigChoice) -> Bool {
+  any region: List<Size> { @is_shut_in(region, choice) }
 }
 
-spec fn Warren.is_shut_in(self, region: [Size], dug: Size?) -> Bool {
-  @is_confined_to(region, dug)
+spec fn Warren.is_shut_in(self, region: [Size], choice: DigChoice) -> Bool {
+  @is_confined_to(region, choice)
     and any at, chamber in @chambers { chamber.written is none and not region.has(at) }
 }
 
-// The census taker is in these chambers, and no open tunnel leaves them. Nor does the one to be
-// dug.
-spec fn Warren.is_confined_to(self, region: [Size], dug: Size?) -> Bool {
+// The census taker is in these chambers, and no open tunnel leaves them. Nor does one that the
+// choice reopens.
+spec fn Warren.is_confined_to(self, region: [Size], choice: DigChoice) -> Bool {
   region.has(@here) and every at, tunnel in @tunnels {
-    (tunnel.passage is :collapsed and dug != at) or region.has(tunnel.from) == region.has(tunnel.to)
+    (tunnel.passage is :collapsed and choice != :reopen(at))
+      or region.has(tunnel.from) == region.has(tunnel.to)
   }
 }
 
 // No rubble parts the census taker from any of these chambers, once the dig is done.
-spec fn Warren.can_reach_all(self, chambers: [Size], dug: Size?) -> Bool {
+spec fn Warren.can_reach_all(self, chambers: [Size], choice: DigChoice) -> Bool {
   every region: List<Size> {
-    if @is_confined_to(region, dug) {
+    if @is_confined_to(region, choice) {
       every at in chambers { region.has(at) }
     }
   }
@@ -114,17 +115,17 @@ spec fn Warren.can_reach_all(self, chambers: [Size], dug: Size?) -> Bool {
 
 // Whatever is done with the spade, a chamber that can't be reached won't hold its figure at dusk.
 spec fn Warren.is_beyond_mending(self) -> Bool {
-  every dug: Size? {
-    if dug is none or @can_dig_in_time(dug) { @misses_error(dug) }
+  every choice: DigChoice {
+    if choice is :no_dig or @can_dig_in_time(choice) { @misses_error(choice) }
   }
 }
 
-spec fn Warren.misses_error(self, dug: Size?) -> Bool {
-  any region: List<Size> { @fails_outside(region, dug) }
+spec fn Warren.misses_error(self, choice: DigChoice) -> Bool {
+  any region: List<Size> { @fails_outside(region, choice) }
 }
 
-spec fn Warren.fails_outside(self, region: [Size], dug: Size?) -> Bool {
-  @is_confined_to(region, dug)
+spec fn Warren.fails_outside(self, region: [Size], choice: DigChoice) -> Bool {
+  @is_confined_to(region, choice)
     and any at in 0..@chambers.size { not region.has(at) and not @ends_true(at) }
 }
 
@@ -208,12 +209,12 @@ spec fn connects(tunnel: Tunnel, a: Int, b: Int) -> Bool {
   (tunnel.from == a and tunnel.to == b) or (tunnel.from == b and tunnel.to == a)
 }
 
-spec fn reconnects(tunnels: [Tunnel], dug: Size?, a: Int, b: Int) -> Bool {
-  dug is some(at) and tunnels.get(at) is some(tunnel) and connects(tunnel, a, b)
+spec fn reconnects(tunnels: [Tunnel], choice: DigChoice, a: Int, b: Int) -> Bool {
+  choice is :reopen(at) and tunnels.get(at) is some(tunnel) and connects(tunnel, a, b)
 }
 
 // Every tunnel ends in chambers, and no two chambers are joined twice.
-spec fn is_well_dug(tunnels: [Tunnel], chambers: Int) -> Bool {
+spec fn is_well_formed(tunnels: [Tunnel], chambers: Int) -> Bool {
   every at, tunnel in tunnels {
     tunnel.from < chambers
       and tunnel.to < chambers

@@ -1,7 +1,7 @@
 // Looks for moves that pass the audit. It's a beam search, so it can miss a win that exists.
 // It never digs.
 import ./orders
-import ./warren { Action, Rabbits, Warren, hat_capacity, no_digging }
+import ./warren { Action, Rabbits, Warren, hat_capacity }
 import ./spelling
 
 // A trail longer than this is legal, but rarely needed, and would slow the search.
@@ -81,7 +81,7 @@ fn one_turn_later(beam: [Attempt]) -> List<Attempt> {
       _ = warren.act(move) catch _ { continue }
 
       // Dropping any more attempts would change which warrens the seeds deal.
-      if warren.lost_cause_at_a_glance(no_digging) is not none { continue }
+      if warren.is_plainly_lost_without_digging() { continue }
       attempts.push(Attempt { error: error_at_dusk(warren), warren, moves: attempt.moves + [move] })
     }
   }

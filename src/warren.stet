@@ -93,7 +93,7 @@ pub type Warren {
 }
   claim @here < @chambers.size
   claim @turn <= @dusk
-  claim is_well_dug(@tunnels, @chambers.size)
+  claim is_well_formed(@tunnels, @chambers.size)
   claim @hat.grown + @hat.kits <= 3
   claim every method { keeps_ink(old @chambers, @chambers) }
   claim every method { @total() >= old @total() }
@@ -144,17 +144,13 @@ fn Warren.is_open(self, a: Size, b: Size) -> Bool {
   @tunnels.any(tunnel => tunnel.joins(a, b) and tunnel.passage != :collapsed)
 }
 
-// The chambers that an open tunnel joins to this one. The tunnel at position `dug` counts as open.
-pub fn Warren.neighbors(self, chamber: Size, dug: Size? = none) -> List<Size> {
-  claim every at in 0..@chambers.size {
-    result.has(at) == (has_way(@tunnels, chamber, at) or reconnects(@tunnels, dug, chamber, at))
-  }
+// The chambers that an open tunnel joins to this one.
+pub fn Warren.neighbors(self, chamber: Size) -> List<Size> {
+  claim every at in 0..@chambers.size { result.has(at) == has_way(@tunnels, chamber, at) }
 
   var neighbors = List<Size>()
   for at in 0..@chambers.size {
-    if @is_open(chamber, at) or (dug is some(position) and @tunnels[position].joins(chamber, at)) {
-      neighbors.push(at)
-    }
+    if @is_open(chamber, at) { neighbors.push(at) }
   }
 
   neighbors
