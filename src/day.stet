@@ -50,7 +50,7 @@ pub fn won_by_typing(start: Warren, sites: [Site], lines: [Text]) -> Warren? {
 
   var warren = copy start
   for line in lines { warren = try after_line(warren, sites, line) }
-  if warren.is_dusk() and warren.passes_audit() { warren } else { none }
+  if warren.is_won() { warren } else { none }
 }
 
 // After the warning that the day can't be won, no lines at all win it.

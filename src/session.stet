@@ -154,14 +154,6 @@ fn Session.obey(edit self, command: Command) -> List<Text> {
       "The pen cannot be corrected. You may THINK first, or RETRY afterward. DIARY lists your turns, and RETRY 3 repeats the first three on a fresh form."
     )
     :play(typed) => @play(typed)
-    :retry(0) => {
-      @warren = @puzzle.start
-      @entries.clear()
-      @plan = @puzzle.solution
-      paragraph("You come back on a day exactly like this one, with a fresh form.")
-        + [""]
-        + @arrival()
-    }
     :retry(turn) => @go_back(turn)
     :next => @descend()
     :quit => {
@@ -170,5 +162,3 @@ fn Session.obey(edit self, command: Command) -> List<Text> {
     }
   }
 }
-
-fn Session.has_won(self) -> Bool { @warren.is_dusk() and @warren.passes_audit() }

@@ -92,7 +92,7 @@ fn Session.check_way_back(self, dealt: Session) {
   if quitter.say("quit").contains("To come back here") {
     expect resumed.warren == @warren and resumed.entries == @entries
   } else {
-    expect @has_won() and resumed == dealt
+    expect @warren.is_won() and resumed == dealt
   }
 }
 

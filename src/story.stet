@@ -133,6 +133,11 @@ pub fn lost_cause(cause: LostCause) -> Text {
   }
 }
 
+pub fn going_back(turn: Size) -> Text {
+  how = if turn == 0 { "with a fresh form" } else { "and repeat it as far as turn {turn}" }
+  "You come back on a day exactly like this one, {how}."
+}
+
 // The Auditor's reading of the form, as the lines of a table.
 pub fn audit_table(sites: [Site], warren: Warren) -> List<Text> {
   var rows: List<List<Text>> = [["Chamber", "Written", "Actual", "Finding"]]

@@ -410,6 +410,13 @@ pub fn Warren.passes_audit(self) -> Bool {
   is_hat_excused and @chambers.all(chamber => chamber.written == chamber.rabbits.count())
 }
 
+// Figures that agree before dusk haven't won yet.
+pub fn Warren.is_won(self) -> Bool {
+  claim result == @is_approved()
+
+  @is_dusk() and @passes_audit()
+}
+
 // The number of chambers that have no figure yet.
 pub fn Warren.blanks(self) -> Int { @chambers.count(chamber => chamber.written is none) }
 

@@ -83,7 +83,7 @@ test "a plain retry starts the day as the game did" {
 test "retry 0 is just retry" {
   var game = Session.new(1, :topsoil)
   _ = game.say(each("look", "wait 3", first_win))
-  last_win: List<Action> = if game.has_won() { diary.moves(game.entries) } else { [] }
+  last_win: List<Action> = if game.warren.is_won() { diary.moves(game.entries) } else { [] }
   var plain = copy game
   expect game.respond(each("retry 0", "restart 000")) == plain.respond("retry")
   expect game == Session { ..Session.new(1, :topsoil), last_win }

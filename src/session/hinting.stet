@@ -4,7 +4,7 @@ part of session
 import ../spelling
 
 fn Session.hint(edit self) -> List<Text> {
-  if @has_won() { return @way_onward() }
+  if @warren.is_won() { return @way_onward() }
   if @warren.is_dusk() { return @send_back("The day is over.") }
   if @warren.lost_cause() is some(cause) { return @send_back(story.lost_cause(cause)) }
   if passes_untouched(@warren) { return advice(@warren) }

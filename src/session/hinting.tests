@@ -30,14 +30,14 @@ test "following the hints wins, even after leaving the intended solution" {
   var game = Session.new(each(1, 2, 3), each(Level.topsoil, Level.roots, Level.clay))
   _ = game.say("take 1")
   game.follow_hints()
-  expect game.has_won()
+  expect game.warren.is_won()
 }
 
 test "following the hints wins seed 582 on level 5" {
   set_time_limit(120s)
   var game = Session.new(582, :flint)
   game.follow_hints()
-  expect game.has_won()
+  expect game.warren.is_won()
 }
 
 // The kept plan would win here, but only with a trail that nobody can ask for.
@@ -47,7 +47,7 @@ test "hints drop a plan whose words have come to mean other moves" {
   solution = solver.solve(Warren.new(strict), 4) else panic("no win was found")
   var game = Session { ..small_game(:topsoil, strict, solution), plan }
   game.follow_hints()
-  expect game.has_won()
+  expect game.warren.is_won()
 }
 
 test "a hint doesn't think of digging, but can retrace the player's dig to a win" {
@@ -60,7 +60,7 @@ test "a hint doesn't think of digging, but can retrace the player's dig to a win
   _ = game.say("retry 11")
   expect game.say("hint").contains("I'd dig B.")
   game.follow_hints()
-  expect game.has_won()
+  expect game.warren.is_won()
 }
 
 test "a hint admits it when the day is lost" {
@@ -120,7 +120,7 @@ test "a hint sends the player to the latest turn that has a hint, and the hints 
     }
 
     if game.hinted_turn() is none { _ = game.say("audit") }
-    if game.has_won() { continue }
+    if game.warren.is_won() { continue }
     turn = game.hinted_turn() else panic("a lost day got no turn to go back to")
     for later in turn + 1..game.warren.turn {
       var nearer = copy game
@@ -130,7 +130,7 @@ test "a hint sends the player to the latest turn that has a hint, and the hints 
 
     expect game.say("retry {turn}").starts_with("You come back")
     game.follow_hints()
-    expect game.has_won()
+    expect game.warren.is_won()
   }
 }
 

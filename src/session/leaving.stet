@@ -5,7 +5,7 @@ import ../spelling
 
 fn Session.way_onward(self) -> List<Text> {
   paragraph(
-    if not @has_won() {
+    if not @warren.is_won() {
       "The day is over. Type RETRY for a fresh form, HINT for a turn to go back to, or SOLUTION to peek."
     } else if @level.deeper() is none {
       "The day is yours. Type NEXT to hand in the census."
@@ -16,7 +16,7 @@ fn Session.way_onward(self) -> List<Text> {
 }
 
 fn Session.descend(edit self) -> List<Text> {
-  if not @has_won() {
+  if not @warren.is_won() {
     return paragraph("The stairs are closed until this warren passes its audit.")
   }
 
@@ -30,7 +30,7 @@ fn Session.descend(edit self) -> List<Text> {
 }
 
 fn Session.farewell(self) -> List<Text> {
-  if @has_won() and @level.deeper() is some(deeper) {
+  if @warren.is_won() and @level.deeper() is some(deeper) {
     @bookmark("To go on from here", deeper)
   } else {
     @bookmark("To come back here", @level) + @way_back()

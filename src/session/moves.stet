@@ -7,9 +7,8 @@ fn Session.play(edit self, typed: [Order]) -> List<Text> {
   played = day.play(@warren, @puzzle.sites, typed)
   @warren = played.warren
   @entries.extend(played.entries)
+  if @warren.is_won() { @last_win = diary.moves(@entries) }
 
-  // This can't ask `has_won`, since the session's claims don't hold until the win is recorded.
-  if @warren.is_dusk() and @warren.passes_audit() { @last_win = diary.moves(@entries) }
   events = played.events.flat_map(paragraph) + [""]
   if @warren.is_dusk() { return events + @audit() + [""] + @way_onward() }
   events + @map() + advice(@warren)
