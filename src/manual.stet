@@ -1,4 +1,4 @@
-// The game's fixed pages: the opening, the rules, the commands and each level's briefing.
+// The game's fixed pages, such as the opening, the commands, the rules and each level's briefing.
 import ./levels { Level }
 
 pub const opening = """
@@ -56,6 +56,14 @@ const common_rules = """
 pub fn rules(checks_hat: Bool) -> Text {
   hat = if checks_hat { "\nThis Auditor also lifts your hat, which has to be empty." } else { "" }
   "{common_rules}{hat}"
+}
+
+pub const undo = "The pen cannot be corrected. You may THINK first, or RETRY afterward. DIARY lists your turns, and RETRY 3 repeats the first three on a fresh form."
+
+pub const solution_heading = "From a fresh form, these lines pass:"
+
+pub fn level_heading(seed: Int, level: Level) -> Text {
+  "Level {level.number()} of {Level.all.size}: {level.title} (seed {seed})"
 }
 
 pub table briefing(level: Level) -> Str {

@@ -1,5 +1,6 @@
 // One sitting at the game: takes a line that the player typed, and returns the lines to print.
-part session/hinting, session/leaving, session/going_back, session/moves, session/pages
+// It chooses what to say, and the words are in story.stet and manual.stet.
+part session/pages, session/moves, session/hinting, session/going_back, session/leaving
 
 import unicode/wrapping
 import ./commands { Command, Mistake }
@@ -12,6 +13,7 @@ import ./map
 import ./orders { Order, SolidEarth }
 import ./puzzle { Puzzle }
 import ./residents
+import ./spelling
 import ./story
 import ./warren { Action, Refusal, Warren, can_follow }
 import ./spelling
@@ -95,7 +97,7 @@ pub fn Session.respond(edit self, line: Str) -> List<Text> {
       Refusal(refusal) => story.refusal(@puzzle.sites, refusal)
     }
 
-    paragraph("{reason} (No time has passed.)")
+    paragraph(story.no_time_passed(reason))
   }
 }
 
@@ -140,19 +142,16 @@ fn Session.obey(edit self, command: Command) -> List<Text> {
   match command {
     :look => @map()
     :help => page(manual.commands)
-    :rules =>
-      page(manual.rules(@warren.checks_hat)) + [""] + page(map.legend).map(line => "  {line}")
+    :rules => @rules()
     :think(typed) => @think(typed)
     :ask => {
       @times_asked += 1
       paragraph(residents.answer(@warren, @times_asked - 1))
     }
     :hint => @hint()
-    :solution => ["From a fresh form, these lines pass:"] + @puzzle.solution_lines()
+    :solution => [manual.solution_heading] + @puzzle.solution_lines()
     :diary => diary.page(@entries)
-    :undo => paragraph(
-      "The pen cannot be corrected. You may THINK first, or RETRY afterward. DIARY lists your turns, and RETRY 3 repeats the first three on a fresh form."
-    )
+    :undo => paragraph(manual.undo)
     :play(typed) => @play(typed)
     :retry(turn) => @go_back(turn)
     :next => @descend()

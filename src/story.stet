@@ -1,10 +1,13 @@
-// What the game says about moves, refusals and the audit. Each Text is a paragraph.
+// What the game says as a day goes on. Each Text is a paragraph, or a sentence for one.
 import unicode
 import ./commands { Mistake }
+import ./levels { Level }
 import ./map { letter }
 import ./orders { Direction }
 import ./puzzle { Site }
 import ./warren { Action, LostCause, Rabbits, Refusal, Warren }
+
+// Moves
 
 const ink_remarks: List<Text> = [
   "The ink dries with a smug little shine.",
@@ -80,6 +83,10 @@ pub fn bell(litters: [Size]) -> Text {
   "* The bell rings. New kits: {births.join(", ")}."
 }
 
+// Refused lines
+
+pub fn no_time_passed(reason: Str) -> Text { "{reason} (No time has passed.)" }
+
 pub fn refusal(sites: [Site], refusal: Refusal) -> Text {
   match refusal {
     :after_dusk => "There aren't that many turns before dusk."
@@ -124,6 +131,8 @@ fn echo(word: Str) -> Text {
   shown
 }
 
+// Advice and thoughts
+
 pub fn lost_cause(cause: LostCause) -> Text {
   match cause {
     :too_many_rabbits => "The form is full, and there are more rabbits than it can ever explain."
@@ -133,10 +142,42 @@ pub fn lost_cause(cause: LostCause) -> Text {
   }
 }
 
+pub fn warning(cause: LostCause) -> Text {
+  "{lost_cause(cause)} You may RETRY, ask for a HINT, or face the AUDIT."
+}
+
+pub const touch_nothing = "Touch nothing, and you'll pass. Type AUDIT."
+pub const would_pass = "That would pass the audit."
+pub const eyes_shut = "You shut your eyes and picture it."
+
+// The prospect is how the imagined day would end, if that's plain.
+pub fn eyes_open(prospect: Text?) -> Text {
+  ending = "You open your eyes. None of it has happened."
+  if prospect is some(sentence) { "{sentence} {ending}" } else { ending }
+}
+
+// Hints and going back
+
+pub fn hinted_move(step: Str) -> Text {
+  "An old rabbit murmurs, to nobody: \"If it were me, which it isn't, I'd {step}.\""
+}
+
+pub const no_way_seen = "An old rabbit studies your form for a long time. \"There may be a way, dear, but I can't see it.\""
+
+pub const day_is_over = "The day is over."
+
+pub fn hinted_turn(reason: Str, turn: Size) -> Text {
+  "{reason} RETRY {turn} takes you back to a day that can still be won."
+}
+
 pub fn going_back(turn: Size) -> Text {
   how = if turn == 0 { "with a fresh form" } else { "and repeat it as far as turn {turn}" }
   "You come back on a day exactly like this one, {how}."
 }
+
+// The audit
+
+pub const auditor_arrives = "Dusk. The Auditor descends, wiping each foot twice."
 
 // The Auditor's reading of the form, as the lines of a table.
 pub fn audit_table(sites: [Site], warren: Warren) -> List<Text> {
@@ -170,3 +211,26 @@ pub fn verdict(warren: Warren) -> Text {
     "{hat}\"The form,\" says the Auditor, \"is never wrong. So what have you done to the warren?\" REJECTED."
   }
 }
+
+// Leaving a level
+
+pub const day_lost = "The day is over. Type RETRY for a fresh form, HINT for a turn to go back to, or SOLUTION to peek."
+
+pub fn day_won(level: Level) -> Text {
+  purpose = if level.deeper() is none { "hand in the census" } else { "go deeper" }
+  "The day is yours. Type NEXT to {purpose}."
+}
+
+pub const stairs_closed = "The stairs are closed until this warren passes its audit."
+
+pub fn how_to_go_on(seed: Int, level: Level) -> Text { bookmark("To go on from here", seed, level) }
+
+pub fn how_to_come_back(seed: Int, level: Level) -> Text {
+  bookmark("To come back here", seed, level)
+}
+
+fn bookmark(purpose: Str, seed: Int, level: Level) -> Text {
+  "You cap the pen. {purpose}: --seed {seed} --level {level.number()}"
+}
+
+pub const then_type = "Then type:"

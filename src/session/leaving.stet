@@ -1,24 +1,12 @@
 // The ways out of a level: down the stairs by `next`, or away by `quit`.
 part of session
 
-import ../spelling
-
 fn Session.way_onward(self) -> List<Text> {
-  paragraph(
-    if not @warren.is_won() {
-      "The day is over. Type RETRY for a fresh form, HINT for a turn to go back to, or SOLUTION to peek."
-    } else if @level.deeper() is none {
-      "The day is yours. Type NEXT to hand in the census."
-    } else {
-      "The day is yours. Type NEXT to go deeper."
-    }
-  )
+  paragraph(if @warren.is_won() { story.day_won(@level) } else { story.day_lost })
 }
 
 fn Session.descend(edit self) -> List<Text> {
-  if not @warren.is_won() {
-    return paragraph("The stairs are closed until this warren passes its audit.")
-  }
+  if not @warren.is_won() { return paragraph(story.stairs_closed) }
 
   deeper = @level.deeper() else {
     @is_over = true
@@ -31,18 +19,14 @@ fn Session.descend(edit self) -> List<Text> {
 
 fn Session.farewell(self) -> List<Text> {
   if @warren.is_won() and @level.deeper() is some(deeper) {
-    @bookmark("To go on from here", deeper)
+    paragraph(story.how_to_go_on(@seed, deeper))
   } else {
-    @bookmark("To come back here", @level) + @way_back()
+    paragraph(story.how_to_come_back(@seed, @level)) + @way_back()
   }
-}
-
-fn Session.bookmark(self, purpose: Str, level: Level) -> List<Text> {
-  paragraph("You cap the pen. {purpose}: --seed {@seed} --level {level.number()}")
 }
 
 // The lines that bring back the turns on this form.
 fn Session.way_back(self) -> List<Text> {
   if @entries.is_empty() { return [] }
-  ["Then type:"] + spelling.lines(spelling.phrases(diary.moves(@entries)))
+  [story.then_type] + spelling.lines(spelling.phrases(diary.moves(@entries)))
 }

@@ -18,34 +18,26 @@ fn Session.think(self, typed: [Order]) -> List<Text> {
   if @warren.is_dusk() { return @way_onward() }
 
   imagined = day.play(@warren, @puzzle.sites, typed).warren
-  prospect = if passes_untouched(imagined) {
-    "That would pass the audit. "
-  } else if imagined.lost_cause() is some(cause) {
-    "{story.lost_cause(cause)} "
+  prospect: Text? = if passes_untouched(imagined) {
+    story.would_pass
   } else {
-    ""
+    imagined.lost_cause().map(story.lost_cause)
   }
 
-  ["You shut your eyes and picture it.", ""]
+  [story.eyes_shut, ""]
     + map.draw(@puzzle.sites, imagined)
     + [""]
-    + paragraph("{prospect}You open your eyes. None of it has happened.")
+    + paragraph(story.eyes_open(prospect))
 }
 
 fn advice(warren: Warren) -> List<Text> {
-  if warren.lost_cause() is some(cause) {
-    return paragraph("{story.lost_cause(cause)} You may RETRY, ask for a HINT, or face the AUDIT.")
-  }
+  if warren.lost_cause() is some(cause) { return paragraph(story.warning(cause)) }
 
-  if passes_untouched(warren) {
-    paragraph("Touch nothing, and you'll pass. Type AUDIT.")
-  } else {
-    []
-  }
+  if passes_untouched(warren) { paragraph(story.touch_nothing) } else { [] }
 }
 
 fn Session.audit(self) -> List<Text> {
-  paragraph("Dusk. The Auditor descends, wiping each foot twice.")
+  paragraph(story.auditor_arrives)
     + [""]
     + story.audit_table(@puzzle.sites, @warren)
     + [""]

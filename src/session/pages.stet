@@ -7,8 +7,12 @@ pub fn Session.opening(self) -> List<Text> { page(manual.opening) + [""] + @arri
 
 fn Session.map(self) -> List<Text> { map.draw(@puzzle.sites, @warren) }
 
+fn Session.rules(self) -> List<Text> {
+  page(manual.rules(@warren.checks_hat)) + [""] + page(map.legend).map(line => "  {line}")
+}
+
 fn Session.arrival(self) -> List<Text> {
-  ["Level {@level.number()} of {Level.all.size}: {@level.title} (seed {@seed})", ""]
+  [manual.level_heading(@seed, @level), ""]
     + paragraph(manual.briefing(@level))
     + [""]
     + paragraph(story.first_visit(@puzzle.sites, @warren, @warren.here))
