@@ -1,8 +1,7 @@
 // Reads a typed line. It's either a command, or one of the mistakes that can be seen in its words
 // alone, which are all found here.
-import ./map { letter }
+import ./layout { Site, letter }
 import ./orders { Direction, Order, Party, Place }
-import ./puzzle { Site }
 
 pub type Command =
   | look

@@ -1,8 +1,8 @@
 // Carries out a line of orders, and tells what happened.
 import ./commands
 import ./diary { Entry, records }
+import ./layout { Site }
 import ./orders { Order }
-import ./puzzle { Site }
 import ./story
 import ./warren { Warren, can_follow, warning_is_final }
 

@@ -2,11 +2,11 @@
 // has a move for each turn since dawn, while other lists of moves start from the present turn.
 import ./day
 import ./diary { Entry }
+import ./layout { Site }
 import ./orders
-import ./puzzle { Site }
 import ./solver { Search }
-import ./warren { Action, Warren }
 import ./spelling
+import ./warren { Action, Warren }
 
 // A hint tries these searches in turn, from the quickest to the most thorough.
 const widths: List<Size> = [2, 8, 32]

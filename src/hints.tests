@@ -1,4 +1,5 @@
 import ./levels { Level }
+import ./puzzle
 import ./samples { after, corridor, orders_in, square, with_spade }
 import ./spelling
 

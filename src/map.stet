@@ -1,5 +1,5 @@
 // Draws the warren as text, with each chamber's written and actual numbers side by side.
-import ./puzzle { Cell, Site, grid_size }
+import ./layout { Cell, Site, grid_size, letter }
 import ./warren { Chamber, Rabbits, Tunnel, Warren }
 
 // Three boxes and the tunnels between them fit in 80 columns.
@@ -19,8 +19,6 @@ pub const legend = """
   =XXX=  XXX        a collapsed tunnel
   """
 
-pub fn letter(chamber: Size) -> Char { Char(u8(Int('A') + chamber)) }
-
 pub fn draw(sites: [Site], warren: Warren) -> List<Text> {
   var dusk = copy warren
   dusk.wait_for_dusk()
@@ -35,7 +33,7 @@ pub fn draw(sites: [Site], warren: Warren) -> List<Text> {
   [status(warren)] + canvas.lines() + [totals(warren, dusk)]
 }
 
-pub fn status(warren: Warren) -> Text {
+fn status(warren: Warren) -> Text {
   time = if warren.is_dusk() {
     "DUSK"
   } else {

@@ -1,6 +1,6 @@
 // Moves as the player words them. An order such as "take 2" or "go north" only becomes an action
 // when its turn comes, since its meaning depends on the orders before it.
-import ./puzzle { Cell, Site }
+import ./layout { Cell, Site }
 import ./warren { Action, Rabbits, Warren }
 
 pub table Direction | rows: Int | columns: Int {

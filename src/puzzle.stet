@@ -2,13 +2,13 @@
 // solver wins one in an interesting way.
 import random { Rng }
 import ./day
+import ./layout { Cell, Site, grid_size }
 import ./levels { Level }
 import ./orders
 import ./solver
-import ./warren { Action, Rabbits, Setup, Tunnel, Warren }
 import ./spelling
+import ./warren { Action, Rabbits, Setup, Tunnel, Warren }
 
-pub const grid_size = 3
 const search_width = 2
 
 // What a player has beyond the needs of the intended solution.
@@ -27,11 +27,6 @@ const names: List<List<Text>> = [
   ["Hayloft", "Hutch", "Hoppodrome", "Hollow"],
   ["Inglenook", "Icehouse", "Infirmary"],
 ]
-
-pub data Cell { row: Int, column: Int }
-
-// What the rules don't need to know about a chamber: its name, and where it is on the map.
-pub data Site { name: Text, cell: Cell }
 
 pub data Puzzle { sites: List<Site>, start: Warren, solution: List<Action> }
 
@@ -93,10 +88,6 @@ fn dig(edit rng: Rng, level: Level) -> (List<Cell>, List<Tunnel>) {
   }
 
   (cells, tunnels)
-}
-
-fn Cell.is_beside(self, other: Cell) -> Bool {
-  (@row - other.row).abs() + (@column - other.column).abs() == 1
 }
 
 fn populate(edit rng: Rng, level: Level, tunnels: [Tunnel]) -> Setup {

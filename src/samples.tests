@@ -1,7 +1,8 @@
 // Small warrens for the tests of every module.
 import ./commands
+import ./layout { Cell, Site }
 import ./orders { Order }
-import ./puzzle { Cell, Puzzle, Site }
+import ./puzzle { Puzzle }
 import ./warren { Action, Rabbits, Setup, Tunnel, Warren }
 
 // Four chambers, lettered clockwise from the top left.

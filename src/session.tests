@@ -1,5 +1,6 @@
 // The helpers that all the session's tests share, and then the tests of lines that it refuses. Each
 // other subject has its tests beside its code, in session/.
+import ./layout { letter }
 import ./samples { corridor, small_puzzle, with_spade }
 import ./warren { Setup }
 
@@ -69,7 +70,7 @@ const detours: List<Text> = [
 fn Session.detour(self, pick: u8, way: u8) -> Text {
   ways = @warren.neighbors(@warren.here)
   toward = if ways.is_empty() { 0 } else { ways[Int(way) % ways.size] }
-  detours[Int(pick) % detours.size].replace("@", "{map.letter(toward)}")
+  detours[Int(pick) % detours.size].replace("@", "{letter(toward)}")
 }
 
 // One step of a generated day: a detour, or a retry of some turn.

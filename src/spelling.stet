@@ -1,6 +1,6 @@
 // Writes moves in the words that a player would type, for the solution, hints, the diary and
 // `quit`.
-import ./map { letter }
+import ./layout { letter }
 import ./warren { Action, Rabbits, Warren }
 
 const phrases_per_line = 4

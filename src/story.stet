@@ -1,10 +1,10 @@
 // What the game says as a day goes on. Each Text is a paragraph, or a sentence for one.
 import unicode
 import ./commands { Mistake }
+import ./layout { Site, letter }
 import ./levels { Level }
-import ./map { letter }
+import ./map
 import ./orders { Direction }
-import ./puzzle { Site }
 import ./warren { Action, LostCause, Rabbits, Refusal, Warren }
 
 // Moves
@@ -19,7 +19,7 @@ const ink_remarks: List<Text> = [
   "A fine figure. Everyone promises to keep to it.",
 ]
 
-pub fn chamber_name(sites: [Site], at: Size) -> Text { "the {sites[at].name} ({letter(at)})" }
+fn chamber_name(sites: [Site], at: Size) -> Text { "the {sites[at].name} ({letter(at)})" }
 
 fn party_name(party: Rabbits) -> Text {
   grown = party.grown.with_noun("grown rabbit", "grown rabbits")
