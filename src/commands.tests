@@ -1,5 +1,5 @@
-import ./samples { after, corridor, orders_in, square, waits }
 import ./orders { SolidEarth }
+import ./samples { after, corridor, orders_in, square, waits }
 import ./spelling
 import ./warren { Action, Rabbits }
 

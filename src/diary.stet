@@ -1,7 +1,6 @@
 // The turns that have been taken on this form, and how they're shown.
-import ./orders
-import ./warren { Action, Warren, can_follow }
 import ./spelling
+import ./warren { Action, Warren, can_follow }
 
 const number_width = 4
 

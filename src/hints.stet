@@ -1,9 +1,8 @@
-// What the old rabbit can see: a win from here, or else the last turn that had one. A plan always
-// has a move for each turn since dawn, while other lists of moves start from the present turn.
+// What the old rabbit can see: a win from here, or else the last turn that had one. A plan has a
+// move for each turn since dawn, while the moves that a hint finds start from the present turn.
 import ./day
 import ./diary { Entry }
 import ./layout { Site }
-import ./orders
 import ./solver { Search }
 import ./spelling
 import ./warren { Action, Warren }

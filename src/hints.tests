@@ -1,7 +1,6 @@
 import ./levels { Level }
 import ./puzzle
 import ./samples { after, corridor, orders_in, square, with_spade }
-import ./spelling
 
 test "with less patience the turn may be earlier, but a hint still sees a win there" {
   var earlier = 0

@@ -1,10 +1,9 @@
-// Turns a seed and a level into a warren that can be won. Warrens are dug at random until the
+// Turns a seed and a level into a warren that can be won. Warrens are laid out at random until the
 // solver wins one in an interesting way.
 import random { Rng }
 import ./day
 import ./layout { Cell, Site, grid_size }
 import ./levels { Level }
-import ./orders
 import ./solver
 import ./spelling
 import ./warren { Action, Rabbits, Setup, Tunnel, Warren }
@@ -35,7 +34,7 @@ pub fn generate(seed: Int, level: Level) -> Puzzle {
 
   var rng = random.stream(seed, level.number())
   loop {
-    (cells, tunnels) = dig(edit rng, level)
+    (cells, tunnels) = lay_out(edit rng, level)
     setup = populate(edit rng, level, tunnels)
 
     // The solution mustn't lean on the Auditor's good manners.
@@ -61,7 +60,7 @@ pub fn Puzzle.ends_perfectly(self) -> Bool {
 }
 
 // Grows a connected warren on the grid, and then adds tunnels that make loops.
-fn dig(edit rng: Rng, level: Level) -> (List<Cell>, List<Tunnel>) {
+fn lay_out(edit rng: Rng, level: Level) -> (List<Cell>, List<Tunnel>) {
   rows = if level.chambers <= 2 * grid_size { 2 } else { grid_size }
   var cells: List<Cell> = [Cell { row: 0, column: rng.below(grid_size) }]
   var tunnels = List<Tunnel>()

@@ -20,7 +20,7 @@ fn check_puzzle(seed: Int, level: Level) {
   expect warren.hat == Rabbits {} and warren.carrots == spare_carrots
 }
 
-test "every level digs a drawable warren whose solution works" {
+test "every level deals a drawable warren whose solution works" {
   set_time_limit(120s)
   check_puzzle(each(0, 7, Int.max_value()), each(Level.all))
 }

@@ -16,7 +16,6 @@ import ./residents
 import ./spelling
 import ./story
 import ./warren { Action, Refusal, Warren, can_follow }
-import ./spelling
 
 pub type Session {
   seed: Int,

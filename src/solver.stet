@@ -1,8 +1,7 @@
 // Looks for moves that pass the audit. It's a beam search, so it can miss a win that exists.
 // It never digs.
-import ./orders
-import ./warren { Action, Rabbits, Warren, hat_capacity }
 import ./spelling
+import ./warren { Action, Rabbits, Warren, hat_capacity }
 
 // A trail longer than this is legal, but rarely needed, and would slow the search.
 const largest_party = 4
@@ -11,7 +10,7 @@ type Attempt { warren: Warren, moves: List<Action>, error: Int }
 
 // Makes the moves and then waits for the Auditor. Returns none if a move is refused, or if a player
 // couldn't ask for it.
-pub fn outcome(start: Warren, moves: [Action]) -> Warren? {
+fn play_to_dusk(start: Warren, moves: [Action]) -> Warren? {
   var warren = copy start
   for move in moves {
     if not spelling.can_spell(move, warren) { return none }
@@ -23,7 +22,7 @@ pub fn outcome(start: Warren, moves: [Action]) -> Warren? {
 }
 
 pub fn wins(start: Warren, moves: [Action]) -> Bool {
-  outcome(start, moves) is some(warren) and warren.passes_audit()
+  play_to_dusk(start, moves) is some(warren) and warren.passes_audit()
 }
 
 // Returns moves after which it's enough to wait for dusk. A wider search is slower and misses less.

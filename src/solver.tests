@@ -18,7 +18,7 @@ test "it finds the tool that the warren calls for" {
 test "it puts the overflow in a chamber before entering it" {
   start = strictly(corridor([2, 0], 8))
   moves = solve(start, 4) else panic("no win was found")
-  dusk = outcome(start, moves) else panic("a move was refused")
+  dusk = play_to_dusk(start, moves) else panic("a move was refused")
   expect dusk.passes_audit()
 }
 
@@ -57,7 +57,7 @@ test "the map's forecast comes true, and a lost cause stays lost" (
 test "a win needs moves that a player can ask for" {
   setup = Setup { ..corridor([0, 0], 2), residents: [Rabbits { grown: 2, kits: 1 }, Rabbits {}] }
   for party in [Rabbits { grown: 2 }, Rabbits { kits: 1 }, Rabbits { grown: 2, kits: 1 }] {
-    expect outcome(strictly(setup), [:pick_up(party), :put_down(party)]) is not none
+    expect play_to_dusk(strictly(setup), [:pick_up(party), :put_down(party)]) is not none
   }
 
   mixed = Rabbits { grown: 1, kits: 1 }
@@ -70,6 +70,6 @@ test "a win needs moves that a player can ask for" {
 
   for moves in unspellable {
     _ = after(setup, moves)
-    expect outcome(strictly(setup), moves) is none
+    expect play_to_dusk(strictly(setup), moves) is none
   }
 }

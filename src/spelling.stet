@@ -1,5 +1,4 @@
-// Writes moves in the words that a player would type, for the solution, hints, the diary and
-// `quit`.
+// Writes moves in the words that a player would type, as the solution, hints and the diary do.
 import ./layout { letter }
 import ./warren { Action, Rabbits, Warren }
 

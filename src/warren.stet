@@ -2,7 +2,7 @@
 // their positions in a list. Nothing here is random, so a copy of a warren predicts the original.
 part rulebook, lost_causes, lost_cause_proofs
 
-pub const turns_per_bell = 4
+const turns_per_bell = 4
 pub const hat_capacity = 3
 
 pub data Rabbits { grown: Size = 0, kits: Size = 0 }

@@ -1,7 +1,7 @@
 import ../samples { corridor, unspellable_win, with_spade }
 import ../solver
-import ../warren { Rabbits, Setup }
 import ../spelling
+import ../warren { Rabbits, Setup }
 
 const cant_see = "An old rabbit studies your form for a long time. \"There may be a way, dear, but I can't see it.\""
 

@@ -1,5 +1,5 @@
-import ../warren { LostCause }
 import ../spelling
+import ../warren { LostCause }
 
 test "thinking shows the map that the moves would make, and changes nothing" {
   var game = Session.new(1, :topsoil)
