@@ -31,40 +31,30 @@ None.
 14. **A command that HELP lists is never called unknown.**
 
 ## Other rules
-- **Turns.** Every move takes one turn. The bell rings after the turn's move, so a chamber that's
-  entered on that turn is written down before its kits arrive.
-- **Breeding.** At a bell, two grown rabbits have one kit, unless the chamber's aunt is awake. A
-  sweethearts' tunnel adds one if both ends have a grown rabbit, whatever the aunts do. Then older
-  kits grow up. Kits count on the form. Aunts don't, and nor do rabbits under the hat, who grow up
-  but don't breed.
-- **The map** shows the true numbers of every chamber, even one that hasn't been entered.
-- **The audit** is only at dusk, and a chamber that's never entered fails it. The Auditor overlooks
-  the hat on levels 1 to 3, and has it lifted from level 4.
+- **The bell** rings after the turn's move, so a chamber that's entered on that turn is written down
+  before its kits arrive.
 - **Slack.** A warren comes with three more carrots than its solution eats, and at least two turns
   that the solution spends waiting.
-- **A carrot trail** runs along one open tunnel, to or from your chamber, and costs a carrot a rabbit.
-- **The gong,** from level 5, draws one rabbit from each neighboring chamber, a grown one if it can.
-- **The spade.** A collapsed tunnel stays shut unless it's dug out, even if that makes the day
-  impossible to win. From level 4, each form comes with a spade. `dig B` reopens the tunnel to B, from
-  either end, as a plain tunnel that can be collapsed again. Its place is read as a collapse's is.
-  Then it's refused for the first of these: no spade on this level, a bent spade, no tunnel, or an
-  open tunnel. Going back to before the dig restores the spade.
-- **Counts.** A count takes grown rabbits first, unless it asks for kits. So one move can't take a kit
-  along with only some of the grown rabbits. A take, drop or lure with no count moves one rabbit. But
-  if it says "rabbits" or "kits", it's a mistake, and the game asks how many.
+- **The spade.** A tunnel can be collapsed even if that makes the day impossible to win. It can be dug
+  out from either end, and then collapsed again. A dig's place is read as a collapse's is. Then it's
+  refused for the first of these: no spade on this level, a bent spade, no tunnel, or an open tunnel.
+  Going back to before the dig restores the spade.
+- **Counts.** One move can't take a kit along with only some of the grown rabbits. A take, drop or lure
+  with no count moves one rabbit. But if it says "rabbits" or "kits", it's a mistake, and the game asks
+  how many.
 - **Words.** A word that doesn't belong in a move makes it a mistake, as in `take the aunt`. Only "the"
   is skipped. "A" is one rabbit before "rabbit" or "kit", and otherwise the chamber. "A tunnel" doesn't
   say which, and is a mistake. `e` and `h` are chambers E and H, and never east or help. A tab is read
   as a space.
-- **A line of several moves** is carried out whole or not at all, and one that would run past dusk is
-  refused. Its words are all read before any move is tried, and the first mistake is reported.
+- **A line of several moves** is refused if it would run past dusk. Its words are all read before any
+  move is tried, and the first mistake is reported.
 - **Misplaced commands.** `think` has to begin its line, with moves straight after it. Alone, or in
-  the place of a move, it gets an example. Every other free command goes on a line of its own, and so
-  does `undo`. One that begins any part of a list, comes after `think` or has words that it doesn't
-  take is refused by name. The reply adds "with no commas" just if the line has a comma or a
-  semicolon. `look`, `help` and `ask`, under any name, take any words but "then" and "and", and a
-  refused question doesn't count as asked. In the search for those two words, any punctuation but a
-  hyphen ends a word. That's true only of this search, so `help?` is an unknown word.
+  the place of a move, it gets an example. Every other free command goes on a line of its own, under
+  any name, and so does `undo`. One that begins any part of a list, comes after `think` or has words
+  that it doesn't take is refused by name. The reply adds "with no commas" just if the line has a comma
+  or a semicolon. A refused question doesn't count as asked. In the search for "then" and "and" after
+  `look`, `help` or `ask`, any punctuation but a hyphen ends a word. That's true only of this search,
+  so `help?` is an unknown word.
 - **The warning.** A lost day is announced after a move, after going back, in `think` and for `hint`,
   with the first reason that applies: more blanks than turns, a blank behind rubble, a full form with
   too many rabbits, or a chamber behind rubble that will be over or under its figure at dusk, whatever
@@ -74,20 +64,18 @@ None.
   than blanks, and could walk to its rubble by open tunnels, dig, and still have a turn left. That
   walk isn't added to the turns for the blanks, and no other is counted.
 - **Hints** keep to the last win that they saw, even after going back to a turn after dawn. If the rest
-  of it no longer wins, they try the printed solution, then your last win, and only then search.
-  Neither the solution nor the search digs, so a hint digs only when it retraces your own dig.
-  Otherwise, on a day that only a dig can save, it says that it can't see a way. When it can't see a
-  way, when the day is announced as lost, and after a rejected audit, it names the latest earlier turn
-  at which a hint would see a win, which may be 0. Where finding that would take over five seconds or
-  so, it may name an earlier one. The same lines get the same answer.
-- **The diary** is free, by day and at dusk. It lists each turn on this form in `solution`'s words,
+  of it no longer wins, they try the printed solution, then your last win, and only then search. On a
+  day that only a dig can save, a hint that isn't retracing your own dig says that it can't see a way,
+  and doesn't mention the spade. When it can't see a way, when the day is announced as lost, and after
+  a rejected audit, it names the latest earlier turn at which a hint would see a win, which may be 0.
+  Where finding that would take over five seconds or so, it may name an earlier one. The same lines
+  get the same answer.
+- **The diary** can be read by day and at dusk. It lists each turn on this form in `solution`'s words,
   with a `wait` for each turn waited, and marks a figure that was written and a bell. Refused lines
-  and thoughts aren't in it. `retry` and a new level empty it.
-- **Going back.** There's no undo. `retry` restarts the same warren, as often as you like, and so does
-  `retry 0`. `retry 3` or `restart 3` repeats the first three turns, and forgets the later ones, with
-  their ink and any approval. The number has to be less than the turns taken. Anything but digits, as
+  and thoughts aren't in it.
+- **Going back** is allowed as often as you like. `retry 0` is a plain `retry`, and `restart` is another
+  name for it. The later turns are forgotten with their ink and any approval. Anything but digits, as
   in `retry soon`, is a mistake, and is shown `retry 3`.
-- **Quitting.** Nothing is saved. `quit` prints the seed and the level. After at least one turn, even
-  at dusk, it adds the lines that bring the day back. But once a level from 1 to 5 is approved, and
-  until any `retry` or `next`, it just names the next level. The end of the input also ends the game,
-  and prints no way back.
+- **Quitting** prints the lines that bring the day back after at least one turn, even at dusk. But once
+  a level from 1 to 5 is approved, and until any `retry` or `next`, it just names the next level. The
+  end of the input also ends the game, and prints no way back.

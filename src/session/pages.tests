@@ -99,3 +99,17 @@ test "the rules name a term just when that level's Auditor rejects a day for it"
   expect game.terms().contains(flaw.term) == game.say(flaw.line).contains("REJECTED")
   expect game.warren.is_dusk()
 }
+
+const readme: Str = embed "../../README.md"
+
+// Each fenced block is a typed line, and then the whole of its reply.
+test "the example in README.md runs as shown, and wins" {
+  var game = Session.new(1, :topsoil)
+  for at, block in readme.split_text("```").list() {
+    if at % 2 == 0 { continue }
+    lines = block.trim().lines()
+    expect game.respond(lines[0].trim_prefix("> ")).join("\n") == lines[1..].join("\n")
+  }
+
+  expect game.warren.is_won()
+}
