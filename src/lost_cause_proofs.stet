@@ -116,7 +116,6 @@ proof fn digs_in_vain(before: Warren, to: Size, after: Warren) {
 
   if before.can_afford_dig() {
     if before.tunnels.find_where(tunnel => connects(tunnel, before.here, to)) is some(at) {
-      prove before.can_dig_in_time(:reopen(at))
       still_misses(before, :dig(to), after, :reopen(at))
     }
   } else {

@@ -25,6 +25,7 @@ pub fn Warren.lost_cause(self) -> LostCause? {
         and (@misses_error(choice) or not @misses_error(:no_dig))
     }
   } by {
+    // The choices that were left out would only dig a tunnel that's open already.
     only_rubble_counts(self, choice)
   }
 
